@@ -1,0 +1,16 @@
+# Notes
+
+## Open questions about the spec
+- Are the two potters always a person and the computer? We assume so, since two people at one
+  terminal would see what each other's taps found.
+- What does a collapse cost? We assume that whoever made the cut loses, whatever the score.
+- May the computer reason from what both potters see, such as a thin ring that still stands? We
+  assume so. It's never told a ring's softness unless it has tapped that ring.
+
+## Rules that must always hold
+1. No clay appears or vanishes: the two scores and the clay in the pot add up to the starting amount.
+2. A cut scores just the clay that it takes, for the potter who made it. A refused move changes nothing.
+3. The pot collapses exactly when a ring carries more than its strength allows.
+4. The computer knows only the soft spots that it has tapped, and so do I.
+5. A new pot stands, and a cut that the game calls safe never brings it down.
+6. Every game comes to an end.
