@@ -1,0 +1,86 @@
+// The bowl's physics: what each ring carries, what it can carry, and what a cut takes off.
+//
+// Clay is counted in layers. One layer of one ring weighs 1 and scores 1.
+
+pub const ring_count = 8
+pub const longest_run = 3
+pub const max_thickness = 22
+pub const shallowest_spot = 2
+pub const deepest_spot = 4
+
+// The weight that one firm layer holds up.
+pub const layer_strength = 5
+
+// Ring 0 is the rim. Players count from 1.
+pub type Ring = Int where 0 <= it < ring_count
+pub type Thickness = Int where 1 <= it <= max_thickness
+
+// How many of a ring's layers are too soft to carry anything.
+pub type Softness = Int where 0 <= it <= deepest_spot
+pub type Layout = [Softness; ring_count]
+
+pub data Wall { rings: [Thickness; ring_count] }
+
+// Takes `depth` layers off each ring from `top` to `bottom`, including both.
+pub data Cut { top: Ring, bottom: Ring, depth: Thickness } where top <= bottom < top + longest_run
+
+pub fn Cut.clay(self) -> Int { (@bottom - @top + 1) * @depth }
+
+pub spec fn Cut.depth_at(self, ring: Ring) -> Int {
+  if @top <= ring <= @bottom { @depth } else { 0 }
+}
+
+pub fn Wall.clay(self) -> Int { @rings.sum() }
+
+pub fn Wall.load(self, ring: Ring) -> Int { @rings[..ring].sum() }
+
+pub fn Wall.strength(self, ring: Ring, softness: Softness) -> Int {
+  max(@rings[ring] - softness, 0) * layer_strength
+}
+
+// The layers that a ring has beyond those that its load needs, if all of them are firm.
+pub fn Wall.spare(self, ring: Ring) -> Int {
+  @rings[ring] - max(@load(ring).ceil_div(layer_strength), 1)
+}
+
+// The rule of collapse, written apart from the code that applies it.
+pub spec fn is_overloaded(wall: Wall, layout: Layout, ring: Ring) -> Bool {
+  wall.rings[..ring].sum() > 5 * max(wall.rings[ring] - layout[ring], 0)
+}
+
+pub spec fn stands(wall: Wall, layout: Layout) -> Bool {
+  every ring in 0..ring_count { not is_overloaded(wall, layout, ring) }
+}
+
+// Returns the highest ring that carries more than its strength, or none if the pot stands.
+pub fn Wall.failing_ring(self, layout: Layout) -> Ring? {
+  claim (result is none) == stands(self, layout)
+  claim if result is some(ring) {
+    is_overloaded(self, layout, ring)
+      and every above in 0..ring { not is_overloaded(self, layout, above) }
+  }
+
+  for ring in 0..ring_count {
+    if @load(ring) > @strength(ring, layout[ring]) { return ring }
+  }
+
+  none
+}
+
+// Returns the wall after the cut, or none if the cut would go right through a ring.
+pub fn Wall.trimmed(self, cut: Cut) -> Wall? {
+  claim (result is none) == any ring in cut.top..=cut.bottom { @rings[ring] <= cut.depth }
+  claim if result is some(wall) { wall.clay() + cut.clay() == @clay() }
+  claim if result is some(wall) {
+    every ring in 0..ring_count { wall.rings[ring] == @rings[ring] - cut.depth_at(ring) }
+  }
+
+  var rings = @rings
+  for ring in cut.top..cut.bottom + 1 { rings[ring] = try Thickness.of(rings[ring] - cut.depth) }
+  Wall { rings }
+}
+
+// Whether the cut can be made, and leaves the pot standing.
+pub fn Wall.survives(self, cut: Cut, layout: Layout) -> Bool {
+  @trimmed(cut) is some(wall) and wall.failing_ring(layout) is none
+}

@@ -1,0 +1,38 @@
+const wall = Wall { rings: [4, 6, 7, 9, 11, 13, 15, 18] }
+const firm: Layout = [0; ring_count]
+
+test "a ring carries the clay above it, and not its own" {
+  expect wall.load(0) == 0
+  expect wall.load(3) == 17
+  expect wall.clay() == 83
+}
+
+test "a cut takes the same depth from each ring of its run" {
+  cut = Cut { top: 1, bottom: 3, depth: 2 }
+  expect cut.clay() == 6
+  expect wall.trimmed(cut) == Wall { rings: [4, 4, 5, 7, 11, 13, 15, 18] }
+}
+
+test "a cut has to leave a layer" {
+  expect wall.trimmed(Cut { top: 0, bottom: 1, depth: 3 }) is not none
+  expect wall.trimmed(Cut { top: 0, bottom: 1, depth: 4 }) is none
+}
+
+test "a ring holds exactly its strength, and no more" {
+  expect Wall { rings: [4, 6, 2, 9, 11, 13, 15, 18] }.failing_ring(firm) is none
+  expect Wall { rings: [5, 6, 2, 9, 11, 13, 15, 18] }.failing_ring(firm) == 2
+}
+
+test "soft layers carry nothing" {
+  soft: Layout = [0, 0, 3, 0, 0, 0, 0, 0]
+  expect wall.spare(2) == 5
+  expect wall.survives(Cut { top: 2, bottom: 2, depth: 2 }, soft)
+  expect not wall.survives(Cut { top: 2, bottom: 2, depth: 3 }, soft)
+}
+
+test "thinning the top allows a deeper cut below" {
+  deep = Cut { top: 7, bottom: 7, depth: 6 }
+  lighter = wall.trimmed(Cut { top: 0, bottom: 2, depth: 2 }) else panic("the cut fits")
+  expect not wall.survives(deep, firm)
+  expect lighter.survives(deep, firm)
+}
