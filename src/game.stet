@@ -1,5 +1,6 @@
 // The rules of play. A Game holds the soft spots, and its Board holds all that both potters see.
-import ./pot { Cut, Layout, Ring, Wall, ring_count, stands }
+import ./pot { Cut, Layout, Ring, Softness, Wall, ring_count, stands }
+import ./view { View }
 
 pub type Potter = person | computer
 
@@ -18,11 +19,24 @@ pub type Phase =
 pub type Refusal = game_over | cuts_through | already_tapped
 
 pub data Board {
+  thrown: Wall,
   wall: Wall,
   turn: Potter,
   phase: Phase = :playing,
   scores: [Size; 2] = [0; 2],
   taps: [[Bool; ring_count]; 2] = [[false; ring_count]; 2],
+
+  // The softest that each ring can be, given the loads that it has held up so far.
+  limits: Layout,
+}
+
+// A ring that stands can't have more soft layers than spare ones.
+fn tightened(limits: Layout, standing: Wall) -> Layout {
+  claim every ring in 0..ring_count { result[ring] == min(limits[ring], standing.spare(ring)) }
+
+  var tighter = limits
+  for ring in 0..ring_count { tighter[ring] = min(limits[ring], standing.spare(ring)) }
+  tighter
 }
 
 pub fn Board.score(self, potter: Potter) -> Size { @scores[Int(potter)] }
@@ -53,19 +67,57 @@ spec fn Board.most_moves_left(self) -> Int {
   2 * (@wall.clay() + untapped) + passes
 }
 
-pub type Game { pub readonly thrown: Wall, pub readonly board: Board, layout: Layout }
+pub type Game { pub readonly board: Board, layout: Layout }
   // Clay removed plus clay remaining equals the starting amount.
   claim @board.score(:person) + @board.score(:computer) + @board.wall.rings.sum()
-    == @thrown.rings.sum()
+    == @board.thrown.rings.sum()
 
   // The pot has collapsed exactly when a ring carries more than its strength allows.
   claim (@board.phase is :collapsed(_, _)) == not stands(@board.wall, @layout)
   claim if @board.phase is :collapsed(ring, _) { pot.is_overloaded(@board.wall, @layout, ring) }
 
-pub fn Game.new(wall: Wall, layout: Layout, first: Potter) -> Game {
-  require wall.failing_ring(layout) is none
+  // What the potters are told about the soft spots is true.
+  claim pot.is_valid_layout(@layout)
+  claim every ring in 0..ring_count { @layout[ring] <= @board.limits[ring] }
 
-  Game { thrown: wall, board: Board { wall, turn: first }, layout }
+pub fn Game.new(wall: Wall, layout: Layout, first: Potter) -> Game {
+  require pot.is_valid_layout(layout), wall.failing_ring(layout) is none
+
+  var limits: Layout = [pot.deepest_spot; ring_count]
+  limits[0] = 0
+  Game { board: Board { thrown: wall, wall, turn: first, limits: tightened(limits, wall) }, layout }
+}
+
+// This is the only way to learn of a soft spot while the game is on.
+pub fn Game.view(self, potter: Potter) -> View {
+  claim result.board == @board
+  claim every ring in 0..ring_count {
+    result.found[ring] == if @board.has_tapped(potter, ring) { some(@layout[ring]) } else { none }
+  }
+
+  View(@board, potter, @layout)
+}
+
+// Moving the soft spots among the rings that a potter hasn't tapped changes nothing that they see.
+pub proof fn untapped_spots_are_hidden(a: Game, b: Game, potter: Potter) {
+  require a.board == b.board
+  require every ring in 0..ring_count {
+    if a.board.has_tapped(potter, ring) { a.layout[ring] == b.layout[ring] }
+  }
+
+  claim a.view(potter) == b.view(potter)
+}
+
+pub proof fn safe_cuts_stand(game: Game, potter: Potter, cut: Cut) {
+  claim if game.view(potter).is_safe(cut) {
+    game.board.wall.trimmed(cut) is some(wall) and stands(wall, game.layout)
+  }
+
+  prove every ring in 0..ring_count {
+    game.layout[ring] <= game.view(potter).worst_softness(ring)
+  } by {
+    view.worst_is_no_firmer(game.view(potter), game.layout, ring)
+  }
 }
 
 // Makes a move for the potter whose turn it is.
@@ -81,7 +133,7 @@ pub fn Game.play(edit self, move: Move) {
     })
 
   claim if fails { self == old self } else { @board.turn != before.turn }
-  claim @thrown == old @thrown and @layout == old @layout
+  claim @board.thrown == before.thrown and @layout == old @layout
 
   // Only a cut takes clay, and all of it goes to the potter who made the cut.
   claim if succeeds and move is :cut(cut) {
@@ -111,9 +163,11 @@ pub fn Game.play(edit self, move: Move) {
     :cut(cut) => {
       @board.wall = @board.wall.trimmed(cut) else fail Refusal.cuts_through
       @board.scores[Int(mover)] += cut.clay()
-      @board.phase = match @board.wall.failing_ring(@layout) {
-        some(ring) => :collapsed(ring, mover)
-        none => :playing
+      if @board.wall.failing_ring(@layout) is some(ring) {
+        @board.phase = :collapsed(ring, mover)
+      } else {
+        @board.phase = :playing
+        @board.limits = tightened(@board.limits, @board.wall)
       }
     }
     :tap(ring) => {
@@ -125,4 +179,14 @@ pub fn Game.play(edit self, move: Move) {
   }
 
   @board.turn = mover.rival()
+}
+
+// While the pot stands, a move puts nothing about the soft spots on the board.
+pub fn moves_keep_the_secret(edit a: Game, edit b: Game, move: Move) -> Bool {
+  require a.board == b.board
+  claim if succeeds { result }
+
+  a.play(move)
+  b.play(move)
+  a.board == b.board or a.board.phase is :collapsed(_, _) or b.board.phase is :collapsed(_, _)
 }

@@ -5,7 +5,7 @@
 pub const ring_count = 8
 pub const longest_run = 3
 pub const max_thickness = 22
-pub const shallowest_spot = 2
+pub const spot_depths: [Softness; 3] = [2, 3, 4]
 pub const deepest_spot = 4
 
 // The weight that one firm layer holds up.
@@ -18,6 +18,39 @@ pub type Thickness = Int where 1 <= it <= max_thickness
 // How many of a ring's layers are too soft to carry anything.
 pub type Softness = Int where 0 <= it <= deepest_spot
 pub type Layout = [Softness; ring_count]
+
+// Every pot hides one soft spot of each depth, in different rings below the rim.
+pub fn is_valid_layout(layout: Layout) -> Bool {
+  has_repeat = any ring in 0..ring_count { layout[ring] > 0 and layout[..ring].has(layout[ring]) }
+  layout[0] == 0
+    and not has_repeat
+    and layout.all(softness => softness == 0 or spot_depths.has(softness))
+    and spot_depths.all(depth => layout.has(depth))
+}
+
+pub const all_layouts: List<Layout> = list_layouts()
+
+fn list_layouts() -> List<Layout> {
+  var layouts: List<Layout> = [[0; ring_count]]
+  for depth in spot_depths {
+    layouts = layouts.flat_map(layout => with_spot(layout, depth))
+  }
+
+  layouts
+}
+
+// Returns each way to add one more soft spot.
+fn with_spot(layout: Layout, depth: Softness) -> List<Layout> {
+  var ways = List<Layout>()
+  for ring in 1..ring_count {
+    if layout[ring] > 0 { continue }
+    var softer = layout
+    softer[ring] = depth
+    ways.push(softer)
+  }
+
+  ways
+}
 
 pub data Wall { rings: [Thickness; ring_count] }
 

@@ -36,3 +36,9 @@ test "thinning the top allows a deeper cut below" {
   expect not wall.survives(deep, firm)
   expect lighter.survives(deep, firm)
 }
+
+test "three spots can lie among seven rings in 210 ways" {
+  expect all_layouts.size == 7 * 6 * 5
+  expect Set.of(all_layouts).size == all_layouts.size
+  expect all_layouts.all(is_valid_layout)
+}

@@ -14,3 +14,30 @@ pub fn game_after(moves: [Move], layout: Layout = sample_layout, first: Potter =
   for move in moves { game.play(move) }
   game
 }
+
+pub type LayoutNumber = Int where 0 <= it < 210
+
+// Cuts that are drawn from every depth would nearly all break the pot.
+pub type ShallowDepth = Int where 1 <= it <= 5
+pub type Width = Int where 1 <= it <= 3
+pub type Step = cut(Ring, Width, ShallowDepth) | tap(Ring) | pass
+
+pub fn Step.move(self) -> Move {
+  match self {
+    :cut(top, width, depth) => cut_move(top, min(top + width - 1, 7), depth)
+    :tap(ring) => :tap(ring)
+    :pass => :pass
+  }
+}
+
+// Reaches the middle of a game, by playing those steps that are allowed and don't end it.
+pub fn game_in_progress(number: LayoutNumber, steps: [Step]) -> Game {
+  var game = Game(sample_wall, pot.all_layouts[number], :person)
+  for step in steps {
+    var next = game
+    next.play(step.move()) catch _ { continue }
+    if not next.board.is_over() { game = next }
+  }
+
+  game
+}
