@@ -4,7 +4,7 @@
 
 pub const ring_count = 8
 pub const longest_run = 3
-pub const max_thickness = 22
+pub const max_thickness = 23  // The foot of the stoutest pot that the wheel throws.
 pub const spot_depths: [Softness; 3] = [2, 3, 4]
 pub const deepest_spot = 4
 

@@ -1,0 +1,39 @@
+// Throws a new pot for each game.
+import random
+import ./game { Game, Potter }
+import ./pot { Wall, ring_count }
+
+// The layers that a new ring has beyond what it would need with the deepest soft spot.
+const max_bulge = 2
+type Bulge = Int where 0 <= it <= max_bulge
+
+pub fn new_game(edit rng: random.Rng, first: Potter) -> Game {
+  var bulges: [Bulge; ring_count] = [0; ring_count]
+  for edit bulge in bulges { bulge = rng.between(0, max_bulge) }
+  Game(thrown_wall(bulges), pot.all_layouts[rng.below(pot.all_layouts.size)], first)
+}
+
+fn thrown_wall(bulges: [Bulge; ring_count]) -> Wall {
+  // The pot stands wherever its soft spots are, so its shape gives none of them away.
+  claim every layout: pot.Layout { pot.stands(result, layout) }
+
+  var wall = Wall { rings: [1; ring_count] }
+  for ring in 0..ring_count {
+    invariant every above in 0..ring { wall.spare(above) >= pot.deepest_spot }
+
+    wall.rings[ring] += pot.deepest_spot + bulges[ring] - wall.spare(ring)
+  }
+
+  wall
+}
+
+test "the slimmest and the stoutest pots" {
+  expect thrown_wall([0; ring_count]).rings == [5, 5, 6, 8, 9, 11, 13, 16]
+  expect thrown_wall([max_bulge; ring_count]).rings == [7, 8, 9, 11, 13, 16, 19, 23]
+}
+
+test "a new pot could have any spot in any ring below the rim" (seed: u64) {
+  var rng = random.new(seed)
+  view = new_game(edit rng, :person).view(:person)
+  expect pot.all_layouts.all(layout => view.allows(layout))
+}
