@@ -117,3 +117,19 @@ pub fn Wall.trimmed(self, cut: Cut) -> Wall? {
 pub fn Wall.survives(self, cut: Cut, layout: Layout) -> Bool {
   @trimmed(cut) is some(wall) and wall.failing_ring(layout) is none
 }
+
+// Returns every cut that the wall would survive.
+pub fn Wall.surviving_cuts(self, layout: Layout) -> List<Cut> {
+  var cuts = List<Cut>()
+  for top in 0..ring_count {
+    for bottom in top..min(top + longest_run, ring_count) {
+      for depth in 1..max_thickness {
+        cut = Cut { top, bottom, depth }
+        if not @survives(cut, layout) { break }  // A deeper cut only does worse.
+        cuts.push(cut)
+      }
+    }
+  }
+
+  cuts
+}

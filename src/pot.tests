@@ -42,3 +42,16 @@ test "three spots can lie among seven rings in 210 ways" {
   expect Set.of(all_layouts).size == all_layouts.size
   expect all_layouts.all(is_valid_layout)
 }
+
+test "every cut that the wall survives is listed" {
+  layout = each(firm, all_layouts[0], all_layouts[100], all_layouts[209])
+  listed = wall.surviving_cuts(layout)
+  for top in 0..8 {
+    for bottom in top..min(top + 3, 8) {
+      for depth in 1..=max_thickness {
+        cut = Cut { top, bottom, depth }
+        expect listed.has(cut) == wall.survives(cut, layout)
+      }
+    }
+  }
+}

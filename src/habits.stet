@@ -1,0 +1,48 @@
+// How a careful potter plays without looking ahead.
+import ./game { Move }
+import ./pot { Cut, Ring, Thickness, ring_count }
+import ./view { View }
+
+// A safe cut that's smaller than this can wait until there's nothing left to tap.
+const worthwhile_clay = 2
+
+pub fn biggest_safe_cut(view: View) -> Cut? {
+  worst = view.worst_case()
+  var best: Cut? = none, best_clay = 0
+  for top in reverse 0..ring_count {  // On a tie, a lower cut frees less clay for the rival.
+    for bottom in top..min(top + pot.longest_run, ring_count) {
+      while Thickness.of(best_clay / (bottom - top + 1) + 1) is some(depth) {
+        cut = Cut { top, bottom, depth }
+        if not view.board.wall.survives(cut, worst) { break }
+        best = cut
+        best_clay = cut.clay()
+      }
+    }
+  }
+
+  best
+}
+
+// Returns the ring where doubt holds back the most clay.
+fn most_doubtful_ring(view: View) -> Ring? {
+  var best: Ring? = none, most_doubt = 0
+  for ring in 0..ring_count {
+    doubt = if view.found[ring] is none { view.worst_softness(ring) } else { 0 }
+    if doubt > most_doubt {
+      best = ring
+      most_doubt = doubt
+    }
+  }
+
+  best
+}
+
+// `view` belongs to the potter whose turn it is.
+pub fn careful_move(view: View) -> Move {
+  if view.board.phase is :after_pass and view.board.lead(view.board.turn) > 0 { return :pass }
+
+  safe_cut = biggest_safe_cut(view)
+  if safe_cut is some(cut) and cut.clay() >= worthwhile_clay { return :cut(cut) }
+  if most_doubtful_ring(view) is some(ring) { return :tap(ring) }
+  if safe_cut is some(cut) { :cut(cut) } else { :pass }
+}
