@@ -1,0 +1,47 @@
+import ./samples { LayoutNumber, Step, cut_move, game_after, game_in_progress }
+
+// Returns the computer's estimate, in percent, that the ring is soft. The person moves first.
+fn suspicion(moves: [Move], ring: Ring) -> F64 {
+  var game = game_after([]), hunches = Hunches()
+  for move in moves {
+    if game.board.turn is :person { hunches.watch(game.board, move) }
+    game.play(move)
+  }
+
+  (100.0 * hunches.chance_of_soft_spot(game.view(:computer), ring)).round()
+}
+
+test "at first, each ring below the rim has 3 chances in 7" {
+  expect suspicion([], 0) == 0.0
+  expect suspicion([], each(1..8)) == 43.0
+}
+
+test "the cuts of a rival who has tapped nothing say nothing" {
+  expect suspicion([cut_move(0, 0, 1)], 3) == 43.0
+}
+
+test "tapping a ring and then shying from it makes it suspect, even as a bluff" {
+  soft_or_firm = each(4, 3)
+  expect suspicion([:tap(soft_or_firm), cut_move(3, 5, 1), cut_move(0, 0, 1)], soft_or_firm) > 43.0
+}
+
+test "a timid cut says nothing if the same 6 layers were safe whatever the tap found" {
+  expect suspicion([:tap(3), :pass, cut_move(0, 0, 1)], 3) == 43.0
+}
+
+test "a bold cut away from the tapped ring suggests that the deepest spot was found there" {
+  expect suspicion([:tap(4), :pass, cut_move(3, 3, 2)], 4) > 65.0
+}
+
+test "the computer's own tap outweighs any hunch" {
+  expect suspicion([:tap(3), :tap(3), cut_move(0, 0, 1)], 3) == 0.0
+  expect suspicion([:pass, :tap(4)], 4) == 100.0
+}
+
+test "no play rules out the truth" (number: LayoutNumber, steps: List<Step>) {
+  game = game_in_progress(number, steps)
+  var hunches = Hunches()
+  for step in steps { hunches.watch(game.board, step.move()) }
+  guesses = hunches.guesses(game.view(game.board.turn.rival()))
+  expect guesses.any(guess => guess.layout == pot.all_layouts[number] and guess.chance > 0.0)
+}
