@@ -47,6 +47,9 @@ pub fn Board.has_tapped(self, potter: Potter, ring: Ring) -> Bool { @taps[Int(po
 
 pub fn Board.is_over(self) -> Bool { @phase is :finished | :collapsed(_, _) }
 
+// Whether the potter whose turn it is can finish the pot while ahead.
+pub fn Board.wins_by_passing(self) -> Bool { @phase is :after_pass and @lead(@turn) > 0 }
+
 // Returns none for a draw, or for a game that's still going.
 pub fn Board.winner(self) -> Potter? {
   match @phase {
@@ -86,6 +89,16 @@ pub fn Game.new(wall: Wall, layout: Layout, first: Potter) -> Game {
   var limits: Layout = [pot.deepest_spot; ring_count]
   limits[0] = 0
   Game { board: Board { thrown: wall, wall, turn: first, limits: tightened(limits, wall) }, layout }
+}
+
+// Returns the game that this board would be part of if the soft spots lay like this.
+pub fn Game.suppose(board: Board, layout: Layout) -> Game {
+  require board.score(:person) + board.score(:computer) + board.wall.clay() == board.thrown.clay()
+  require not board.is_over(), board.wall.failing_ring(layout) is none
+  require pot.is_valid_layout(layout)
+  require every ring in 0..ring_count { layout[ring] <= board.limits[ring] }
+
+  Game { board, layout }
 }
 
 // This is the only way to learn of a soft spot while the game is on.

@@ -27,7 +27,7 @@ pub fn biggest_safe_cut(view: View) -> Cut? {
 fn most_doubtful_ring(view: View) -> Ring? {
   var best: Ring? = none, most_doubt = 0
   for ring in 0..ring_count {
-    doubt = if view.found[ring] is none { view.worst_softness(ring) } else { 0 }
+    doubt = view.doubt(ring)
     if doubt > most_doubt {
       best = ring
       most_doubt = doubt
@@ -39,7 +39,7 @@ fn most_doubtful_ring(view: View) -> Ring? {
 
 // `view` belongs to the potter whose turn it is.
 pub fn careful_move(view: View) -> Move {
-  if view.board.phase is :after_pass and view.board.lead(view.board.turn) > 0 { return :pass }
+  if view.board.wins_by_passing() { return :pass }
 
   safe_cut = biggest_safe_cut(view)
   if safe_cut is some(cut) and cut.clay() >= worthwhile_clay { return :cut(cut) }

@@ -31,6 +31,11 @@ pub proof fn worst_is_no_firmer(view: View, layout: Layout, ring: Ring) {
   claim layout[ring] <= view.worst_softness(ring)
 }
 
+// The layers that a tap could show to be firm after all.
+pub fn View.doubt(self, ring: Ring) -> Softness {
+  if @found[ring] is none { @worst_softness(ring) } else { 0 }
+}
+
 // Every ring at its worst. No one pot is this soft, but a cut that survives it survives them all.
 pub fn View.worst_case(self) -> Layout {
   claim every ring in 0..ring_count { result[ring] == @worst_softness(ring) }

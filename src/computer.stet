@@ -1,0 +1,74 @@
+// The computer's choice of move. It's given a View, and never the real Game.
+//
+// It rehearses each move on every pot that this one could be, with both potters playing carefully
+// from then on, and picks the move that it expects to regret least.
+import ./game { Board, Game, Move, Potter }
+import ./habits
+import ./hunches { Guess, Hunches }
+import ./pot { Layout, ring_count }
+import ./view { View }
+
+// A real game drifts from its rehearsal, by about this much clay for each move. Without this, a
+// small loss that's far off would look certain, and the computer would stake the pot on its first
+// cut.
+const drift_per_move = 0.5
+
+// `view` belongs to the potter whose turn it is.
+pub fn choose(view: View, hunches: Hunches) -> Move uses nothing {
+  if view.board.wins_by_passing() { return :pass }
+
+  guesses = hunches.guesses(view).sorted_by(guess => -guess.chance)
+  var best: Move = :pass, least_regret = F64.infinity()
+  for move in candidates(view) {
+    if expected_regret(view.board, move, guesses, least_regret) is some(expected) {
+      best = move
+      least_regret = expected
+    }
+  }
+
+  best
+}
+
+// The careful move comes first, so that it wins ties and sets a high bar for the others.
+fn candidates(view: View) -> List<Move> {
+  var moves: List<Move> = [habits.careful_move(view)]
+  for cut in view.board.wall.surviving_cuts([0; ring_count]) { moves.push_unique(:cut(cut)) }
+  for ring in 0..ring_count {
+    if view.doubt(ring) > 0 { moves.push_unique(:tap(ring)) }
+  }
+
+  moves.push_unique(:pass)
+  moves
+}
+
+// Returns none as soon as the move is sure to be no better than `to_beat`.
+fn expected_regret(board: Board, move: Move, guesses: [Guess], to_beat: F64) -> F64? {
+  var total = 0.0
+  for guess in guesses {
+    total += guess.chance * rehearse(board, guess.layout, move)
+    if total >= to_beat { return none }
+  }
+
+  total
+}
+
+// Plays an imagined game to its end, and returns the regret of the potter who moves first.
+fn rehearse(board: Board, layout: Layout, first_move: Move) -> F64 {
+  var game = Game.suppose(board, layout), move = first_move, drift = 0.0
+  loop {
+    game.play(move) catch _ { panic("a rehearsed move is always allowed") }
+    drift += drift_per_move
+    if game.board.is_over() { return regret(game.board, board.turn, drift) }
+    move = habits.careful_move(game.view(game.board.turn))
+  }
+}
+
+// This is a rough chance of losing. A lead counts for little unless it's large beside the drift.
+fn regret(ending: Board, potter: Potter, drift: F64) -> F64 {
+  if ending.phase is :collapsed(_, culprit) {
+    return if culprit == potter { 1.0 } else { 0.0 }
+  }
+
+  lead = F64(ending.lead(potter))
+  0.5 - 0.5 * lead / (lead * lead + drift * drift).sqrt()
+}

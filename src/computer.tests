@@ -1,0 +1,64 @@
+import random
+import ./samples { LayoutNumber, Step, cut_move, game_after, game_in_progress }
+import ./wheel
+
+test "it takes a win that's offered" {
+  game = game_after([cut_move(0, 0, 1), :pass], first: :computer)
+  expect choose(game.view(:computer), Hunches()) == :pass
+}
+
+test "its move is allowed, and never a sure collapse" (number: LayoutNumber, steps: List<Step>) {
+  var game = game_in_progress(number, steps)
+  view = game.view(game.board.turn)
+  move = choose(view, Hunches())
+  if move is :cut(cut) { expect view.risk(cut).fatal < view.risk(cut).possible }
+  game.play(move)
+}
+
+test "it doesn't stake a new pot on its first cut" {
+  fresh = game_after([], first: :computer).view(:computer)
+  if choose(fresh, Hunches()) is :cut(cut) { expect fresh.is_safe(cut) }
+}
+
+// The last spot is in one of two rings. The person knows which, and will take what's left next
+// turn.
+fn last_chance(computer_score: Size) -> View {
+  var board = game_after([:tap(6), :tap(4), :tap(7), :tap(5)], first: :computer).board
+  board.wall.rings = [1, 1, 1, 1, 3, 4, 6, 8]
+  board.limits = [0, 0, 0, 0, 2, 2, 3, 4]
+  board.scores = [58 - computer_score, computer_score]
+  Game.suppose(board, [0, 0, 0, 0, 2, 0, 3, 4]).view(:computer)
+}
+
+test "at its last chance, it gambles if it's behind and not if it's well ahead" {
+  (score, should_gamble) = each((28, true), (35, false))
+  view = last_chance(score)
+  expect (choose(view, Hunches()) is :cut(cut) and not view.is_safe(cut)) == should_gamble
+}
+
+fn match_with_careful_person(seed: Int) -> Board {
+  var rng = random.new(seed), hunches = Hunches()
+  var game = wheel.new_game(edit rng, Potter.all[seed % 2])
+  while not game.board.is_over() {
+    view = game.view(game.board.turn)
+    if game.board.turn is :computer {
+      game.play(choose(view, hunches))
+    } else {
+      move = habits.careful_move(view)
+      hunches.watch(game.board, move)
+      game.play(move)
+    }
+  }
+
+  game.board
+}
+
+test "it wins most games against a merely careful potter" {
+  set_time_limit(120s)
+  var wins = 0
+  for seed in 0..10 {
+    if match_with_careful_person(seed).winner() == :computer { wins += 1 }
+  }
+
+  expect wins >= 7
+}
