@@ -15,9 +15,12 @@ test "its move is allowed, and never a sure collapse" (number: LayoutNumber, ste
   game.play(move)
 }
 
+fn gambles(view: View) -> Bool {
+  choose(view, Hunches()) is :cut(cut) and not view.is_safe(cut)
+}
+
 test "it doesn't stake a new pot on its first cut" {
-  fresh = game_after([], first: :computer).view(:computer)
-  if choose(fresh, Hunches()) is :cut(cut) { expect fresh.is_safe(cut) }
+  expect not gambles(game_after([], first: :computer).view(:computer))
 }
 
 // The last spot is in one of two rings. The person knows which, and will take what's left next
@@ -31,9 +34,8 @@ fn last_chance(computer_score: Size) -> View {
 }
 
 test "at its last chance, it gambles if it's behind and not if it's well ahead" {
-  (score, should_gamble) = each((28, true), (35, false))
-  view = last_chance(score)
-  expect (choose(view, Hunches()) is :cut(cut) and not view.is_safe(cut)) == should_gamble
+  expect gambles(last_chance(28))
+  expect not gambles(last_chance(35))
 }
 
 fn match_with_careful_person(seed: Int) -> Board {

@@ -93,8 +93,12 @@ pub fn Wall.failing_ring(self, layout: Layout) -> Ring? {
       and every above in 0..ring { not is_overloaded(self, layout, above) }
   }
 
+  var load = 0
   for ring in 0..ring_count {
-    if @load(ring) > @strength(ring, layout[ring]) { return ring }
+    invariant load == @load(ring)
+
+    if load > @strength(ring, layout[ring]) { return ring }
+    load += @rings[ring]
   }
 
   none
