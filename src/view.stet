@@ -47,6 +47,9 @@ pub fn View.worst_case(self) -> Layout {
 
 pub fn View.is_safe(self, cut: Cut) -> Bool { @board.wall.survives(cut, @worst_case()) }
 
+// The deepest safe cut in this ring alone, or 0 if there's none.
+pub fn View.safe_depth(self, ring: Ring) -> Int { @board.wall.spare(ring) - @worst_softness(ring) }
+
 // Whether the soft spots could lie like this, for all that the potter knows.
 pub fn View.allows(self, layout: Layout) -> Bool {
   for ring in 0..ring_count {

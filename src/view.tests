@@ -30,3 +30,14 @@ test "a cut is safe exactly when no possible layout breaks" (
     if step.move() is :cut(cut) { expect view.is_safe(cut) == (view.risk(cut).fatal == 0) }
   }
 }
+
+test "a ring can be cut to its safe depth, and no deeper" (
+  number: LayoutNumber,
+  steps: List<Step>,
+  ring: Ring,
+) {
+  view = game_in_progress(number, steps).view(:person)
+  for depth in 1..=pot.max_thickness {
+    expect view.is_safe(Cut { top: ring, bottom: ring, depth }) == (depth <= view.safe_depth(ring))
+  }
+}

@@ -1,0 +1,64 @@
+// Draws the bowl in cross-section, with a character on each side for each layer of clay.
+import ./game { Board }
+import ./pot { Ring, max_thickness, ring_count }
+import ./view { View }
+
+// The radius of the bowl's inside at each ring. It's only for looks, and has no part in the rules.
+const hollow: [Size; ring_count] = [15, 14, 13, 11, 9, 7, 4, 0]
+
+pub const legend = "# firm   ~ soft   ? may be soft   . trimmed   taps: Y yours, C the computer's"
+
+// Returns a row of the drawing, given its right half from the center outward.
+fn mirrored(half: Str) -> Text {
+  right = half.pad_end(max_thickness)
+  var left = ""
+  for character in reverse right.char_list() { left.push_char(character) }
+  left + right
+}
+
+fn row(label: Str, half: Str, notes: Str) -> Text {
+  line = "{label.pad_start(2)} {mirrored(half)} {notes}"
+  line.trim_end()
+}
+
+// `weak` is what to draw for the innermost layers, which are or may be soft.
+fn clay(board: Board, ring: Ring, weak: Str) -> Text {
+  thickness = board.wall.rings[ring]
+  weak.first_bytes(thickness).pad_end(thickness, '#')
+}
+
+fn half_ring(board: Board, ring: Ring, layers: Str) -> Text {
+  " ".repeat(hollow[ring]) + layers.pad_end(board.thrown.rings[ring], '.')
+}
+
+fn columns(cells: [Text]) -> Text { cells.map(cell => cell.pad_start(5)).join(" ") }
+
+fn tap_marks(board: Board, ring: Ring) -> Text {
+  yours = if board.has_tapped(:person, ring) { "Y" } else { " " }
+  theirs = if board.has_tapped(:computer, ring) { "C" } else { " " }
+  "{yours} {theirs}"
+}
+
+// Draws the pot as one potter knows it.
+pub fn in_play(view: View) -> List<Text> {
+  wall = view.board.wall
+  var lines: List<Text> = [row("", "", columns(["thick", "load", "holds", "safe", "taps"]))]
+  for ring in 0..ring_count {
+    worst = view.worst_softness(ring)
+    is_certain = view.doubt(ring) == 0
+    weak_mark = if is_certain { "~" } else { "?" }
+    least = wall.strength(ring, worst)
+    holds = if is_certain { "{least}" } else { "{least}+" }
+    notes = columns([
+      "{wall.rings[ring]}",
+      "{wall.load(ring)}",
+      holds,
+      "{view.safe_depth(ring)}",
+      tap_marks(view.board, ring),
+    ])
+    layers = clay(view.board, ring, weak_mark.repeat(worst))
+    lines.push(row("{ring + 1}", half_ring(view.board, ring, layers), notes))
+  }
+
+  lines
+}
