@@ -1,0 +1,81 @@
+// The conversation with the player: lines come in and lines go out, and no port is used.
+import ./commands
+import ./computer
+import ./game { Game, Move }
+import ./habits
+import ./hunches { Hunches }
+import ./profile
+import ./wording
+
+pub type Session { game: Game, hunches: Hunches, has_quit: Bool = false, output: List<Text> = [] }
+
+pub fn Session.new(game: Game) -> Session {
+  var session = Session { game, hunches: Hunches() }
+  session.output.extend([wording.welcome, "", profile.legend])
+  session.go_on()
+  session
+}
+
+pub fn Session.is_over(self) -> Bool { @has_quit or @game.board.is_over() }
+
+// Returns the lines that haven't been printed yet.
+pub fn Session.take_output(edit self) -> List<Text> { replace(edit @output, []) }
+
+pub fn Session.answer(edit self, line: Str) {
+  command = commands.parse(line) catch mistake {
+    @say(mistake.message)
+    return
+  }
+
+  match command {
+    :play(move) => @play_for_person(move)
+    :look => @show_pot()
+    :hint => @say(wording.hint(habits.biggest_safe_cut(@game.view(:person))))
+    :help => @say(wording.help)
+    :quit => @quit()
+    :yes | :no => @say(commands.Mistake.unknown.message)
+  }
+}
+
+pub fn Session.quit(edit self) {
+  @has_quit = true
+  @say("You leave the bowl on the wheel. {wording.scores(@game.board)}")
+}
+
+fn Session.say(edit self, line: Str) { @output.push(line) }
+
+fn Session.play_for_person(edit self, move: Move) {
+  before = @game.board
+  @game.play(move) catch refusal {
+    @say(wording.refusal(refusal))
+    return
+  }
+
+  @hunches.watch(before, move)
+  @say(wording.your_move(move, @game.view(:person)))
+  @go_on()
+}
+
+fn Session.play_for_computer(edit self) {
+  move = computer.choose(@game.view(:computer), @hunches)
+  @game.play(move) catch _ { panic("the computer only chooses moves that are allowed") }
+  @say(wording.computers_move(move))
+}
+
+// Carries on until it's the person's turn or the game is over.
+fn Session.go_on(edit self) {
+  if @game.board.turn is :computer and not @is_over() { @play_for_computer() }
+  if @is_over() { @show_ending() } else { @show_pot() }
+}
+
+fn Session.show_pot(edit self) {
+  @say("")
+  @output += profile.in_play(@game.view(:person))
+  @say(wording.scores(@game.board))
+  @say(wording.prompt(@game.board))
+}
+
+fn Session.show_ending(edit self) {
+  @say(wording.scores(@game.board))
+  @say(wording.verdict(@game.board))
+}

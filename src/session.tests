@@ -1,0 +1,49 @@
+import ./samples { cut_move, game_after }
+
+// Returns what's printed in answer to the last of the lines.
+fn reply(lines: [Str], game: Game) -> List<Text> {
+  var session = Session(game)
+  for line in lines {
+    _ = session.take_output()
+    session.answer(line)
+  }
+
+  session.take_output()
+}
+
+test "a move is reported, and answered by the computer" {
+  lines = reply(["cut 1-3 1"], game_after([]))
+  expect lines[0] == "You shave 1 layer off rings 1-3: a ribbon of 3."
+  expect lines[1].starts_with("The computer ")
+  expect lines.last() == "Your move?"
+}
+
+test "a tap says what it found" {
+  expect reply(["tap 3"], game_after([]))[0]
+    == "You tap ring 3. A dull thud: 3 of its layers are soft."
+  expect reply(["tap 2"], game_after([]))[0]
+    == "You tap ring 2. A clear note: it's firm right through."
+}
+
+test "a mistake costs no turn, and tells the computer nothing" {
+  game = game_after([:tap(2), :tap(3)])
+  var session = Session(game)
+  _ = session.take_output()
+  session.answer(each("dance", "cut 1 4", "tap 3", "yes"))
+  expect session.take_output().size == 1
+  expect session.game == game and session.hunches == Hunches()
+}
+
+test "a second pass brings the verdict" {
+  expect reply(["pass"], game_after([cut_move(0, 0, 2), :pass])).last_items(2)
+    == ["Clay: you 2 + computer 0 + bowl 81 = 83.", "The bowl goes to the kiln. You win by 2!"]
+  expect reply(["pass"], game_after([:tap(1), cut_move(0, 0, 1)])).last()
+    == "The bowl goes to the kiln. The computer wins by 1."
+  expect reply(["pass"], game_after([:tap(1), :pass])).last()
+    == "The bowl goes to the kiln. It's a draw."
+}
+
+test "a hint names the biggest safe cut" {
+  expect reply(["hint"], game_after([:tap(3), :pass]))
+    == ["Your biggest safe ribbon is 6, by: cut 4-6 2"]
+}

@@ -1,0 +1,101 @@
+// The sentences that the player reads.
+import ./commands
+import ./game { Board, Move, Refusal }
+import ./pot { Cut }
+import ./profile
+import ./view { View }
+
+pub const welcome = """
+  Trim more clay than the computer does. Whoever collapses the bowl loses.
+    cut 2-4 1   shave 1 layer off each of rings 2 to 4 (up to 3 rings, any depth)
+    tap 5       spend your turn to learn whether ring 5 has a soft spot
+    pass        two passes in a row finish the bowl
+    help        the full rules, and the other commands
+  """
+
+pub const help = """
+  You and the computer take turns at one bowl. Each layer you shave off scores 1.
+  A ring carries all the clay above it, and each of its firm layers holds up 5,
+  so thinning the top allows deeper cuts below. If a ring carries more than it
+  holds, the bowl collapses and whoever made that cut loses.
+
+  Three of rings 2 to 8 hide soft spots, of 2, 3 and 4 layers, which hold nothing.
+  A tap tells you about one ring. Your rival sees where you tapped but not what
+  you heard, and watches what you cut next. You can bluff.
+
+    cut 2-4 1   shave 1 layer off each of rings 2 to 4 (3 rings at most)
+    cut 6 2     shave 2 layers off ring 6
+    tap 5       learn whether ring 5 has a soft spot
+    pass        after two passes in a row, the most clay wins
+    hint        name the biggest cut that you know is safe
+    look        draw the bowl again
+    quit        leave the game
+  c, t, p, l and q are short for those.
+
+    thick       the ring's layers
+    load        the clay above it
+    holds       the most it can carry, with + if it may be more
+    safe        the layers you can surely take from that ring alone
+  {profile.legend}
+  """
+
+pub table refusal(reason: Refusal) -> Str {
+  :game_over      => "The game is over."
+  :cuts_through   => "That would go right through the wall. Leave at least 1 layer."
+  :already_tapped => "You've already tapped that ring."
+}
+
+fn shaving(cut: Cut) -> Text {
+  rings = if cut.top == cut.bottom {
+    "ring {cut.top + 1}"
+  } else {
+    "rings {cut.top + 1}-{cut.bottom + 1}"
+  }
+
+  "{cut.depth.with_noun("layer", "layers")} off {rings}: a ribbon of {cut.clay()}"
+}
+
+// `view` is the person's, after the move.
+pub fn your_move(move: Move, view: View) -> Text {
+  match move {
+    :cut(cut) => "You shave {shaving(cut)}."
+    :tap(ring) => match view.worst_softness(ring) {
+      0 => "You tap ring {ring + 1}. A clear note: it's firm right through."
+      layers => "You tap ring {ring + 1}. A dull thud: {layers} of its layers are soft."
+    }
+    :pass => "You pass."
+  }
+}
+
+pub fn computers_move(move: Move) -> Text {
+  match move {
+    :cut(cut) => "The computer shaves {shaving(cut)}."
+    :tap(ring) => "The computer taps ring {ring + 1}, and listens."
+    :pass => "The computer passes."
+  }
+}
+
+pub fn hint(biggest_safe: Cut?) -> Text {
+  cut = biggest_safe else return "No cut is sure to be safe. Tap, pass or take a chance."
+  "Your biggest safe ribbon is {cut.clay()}, by: {commands.spell(cut)}"
+}
+
+pub fn scores(board: Board) -> Text {
+  "Clay: you {board.score(:person)} + computer {board.score(:computer)}"
+    + " + bowl {board.wall.clay()} = {board.thrown.clay()}."
+}
+
+pub fn prompt(board: Board) -> Str {
+  if board.phase is :after_pass { "Your move? A pass now finishes the bowl." } else { "Your move?" }
+}
+
+pub fn verdict(board: Board) -> Text {
+  match (board.phase, board.winner()) {
+    (:collapsed(_, :person), _) => "You collapsed the bowl, so the computer wins."
+    (:collapsed(_, :computer), _) => "The computer collapsed the bowl, so you win!"
+    (_, some(:person)) => "The bowl goes to the kiln. You win by {board.lead(:person)}!"
+    (_, some(:computer)) =>
+      "The bowl goes to the kiln. The computer wins by {board.lead(:computer)}."
+    (_, none) => "The bowl goes to the kiln. It's a draw."
+  }
+}
