@@ -4,10 +4,17 @@ import ./computer
 import ./game { Game, Move }
 import ./habits
 import ./hunches { Hunches }
+import ./pot { Cut }
 import ./profile
 import ./wording
 
-pub type Session { game: Game, hunches: Hunches, has_quit: Bool = false, output: List<Text> = [] }
+pub type Session {
+  game: Game,
+  hunches: Hunches,
+  gamble: Cut? = none,  // A risky cut, which is made if the very next line says yes.
+  has_quit: Bool = false,
+  output: List<Text> = [],
+}
 
 pub fn Session.new(game: Game) -> Session {
   var session = Session { game, hunches: Hunches() }
@@ -22,17 +29,21 @@ pub fn Session.is_over(self) -> Bool { @has_quit or @game.board.is_over() }
 pub fn Session.take_output(edit self) -> List<Text> { replace(edit @output, []) }
 
 pub fn Session.answer(edit self, line: Str) {
+  gamble = @gamble.take()
   command = commands.parse(line) catch mistake {
     @say(mistake.message)
     return
   }
 
   match command {
+    :play(:cut(cut)) => @consider(cut)
     :play(move) => @play_for_person(move)
     :look => @show_pot()
     :hint => @say(wording.hint(habits.biggest_safe_cut(@game.view(:person))))
     :help => @say(wording.help)
     :quit => @quit()
+    :yes if gamble is some(cut) => @play_for_person(:cut(cut))
+    :no if gamble is not none => @say("You lift the tool. {wording.prompt(@game.board)}")
     :yes | :no => @say(commands.Mistake.unknown.message)
   }
 }
@@ -43,6 +54,17 @@ pub fn Session.quit(edit self) {
 }
 
 fn Session.say(edit self, line: Str) { @output.push(line) }
+
+// Asks before a cut that could lose the game, so that a slip of the finger can't.
+fn Session.consider(edit self, cut: Cut) {
+  view = @game.view(:person)
+  if view.board.wall.trimmed(cut) is not none and not view.is_safe(cut) {
+    @gamble = cut
+    @say(wording.warning(view.risk(cut)))
+  } else {
+    @play_for_person(:cut(cut))
+  }
+}
 
 fn Session.play_for_person(edit self, move: Move) {
   before = @game.board

@@ -47,3 +47,18 @@ test "a hint names the biggest safe cut" {
   expect reply(["hint"], game_after([:tap(3), :pass]))
     == ["Your biggest safe ribbon is 6, by: cut 4-6 2"]
 }
+
+test "a risky cut gets the same odds whether or not it would break the pot" {
+  expect reply([each("cut 4 2", "cut 5 2")], game_after([]))
+    == ["The wall trembles: 1 chance in 7 of a collapse. Cut anyway? (y/n)"]
+  expect reply(["cut 8 17"], game_after([]))
+    == ["That cut is sure to collapse the bowl. Cut anyway? (y/n)"]
+}
+
+test "a risky cut is made only if the very next line says yes" {
+  expect reply(["cut 5 2", "y"], game_after([])).last()
+    == "You collapsed the bowl, so the computer wins."
+  expect reply(["cut 5 2", "n"], game_after([])) == ["You lift the tool. Your move?"]
+  expect reply(["cut 5 2", each("n", "", "look", "dance"), "y"], game_after([]))
+    == [commands.Mistake.unknown.message]
+}

@@ -3,7 +3,7 @@ import ./commands
 import ./game { Board, Move, Refusal }
 import ./pot { Cut }
 import ./profile
-import ./view { View }
+import ./view { Risk, View }
 
 pub const welcome = """
   Trim more clay than the computer does. Whoever collapses the bowl loses.
@@ -78,6 +78,16 @@ pub fn computers_move(move: Move) -> Text {
 pub fn hint(biggest_safe: Cut?) -> Text {
   cut = biggest_safe else return "No cut is sure to be safe. Tap, pass or take a chance."
   "Your biggest safe ribbon is {cut.clay()}, by: {commands.spell(cut)}"
+}
+
+pub fn warning(risk: Risk) -> Text {
+  if risk.fatal == risk.possible {
+    return "That cut is sure to collapse the bowl. Cut anyway? (y/n)"
+  }
+
+  common = risk.fatal.gcd(risk.possible)
+  odds = "{(risk.fatal / common).with_noun("chance", "chances")} in {risk.possible / common}"
+  "The wall trembles: {odds} of a collapse. Cut anyway? (y/n)"
 }
 
 pub fn scores(board: Board) -> Text {
