@@ -111,6 +111,13 @@ pub fn Game.view(self, potter: Potter) -> View {
   View(@board, potter, @layout)
 }
 
+// Returns the soft spots, once the game is over.
+pub fn Game.revealed(self) -> Layout? {
+  claim result == if @board.is_over() { some(@layout) } else { none }
+
+  if @board.is_over() { @layout } else { none }
+}
+
 // Moving the soft spots among the rings that a potter hasn't tapped changes nothing that they see.
 pub proof fn untapped_spots_are_hidden(a: Game, b: Game, potter: Potter) {
   require a.board == b.board

@@ -1,10 +1,12 @@
 // Draws the bowl in cross-section, with a character on each side for each layer of clay.
 import ./game { Board }
-import ./pot { Ring, max_thickness, ring_count }
+import ./pot { Layout, Ring, max_thickness, ring_count }
 import ./view { View }
 
 // The radius of the bowl's inside at each ring. It's only for looks, and has no part in the rules.
 const hollow: [Size; ring_count] = [15, 14, 13, 11, 9, 7, 4, 0]
+
+const heap_slope = 3
 
 pub const legend = "# firm   ~ soft   ? may be soft   . trimmed   taps: Y yours, C the computer's"
 
@@ -61,4 +63,49 @@ pub fn in_play(view: View) -> List<Text> {
   }
 
   lines
+}
+
+// Draws the pot after its last cut, with its soft spots. `suspicion` is the computer's estimate
+// that a ring is soft.
+pub fn revealed(board: Board, layout: Layout, suspicion: fn(Ring) -> F64) -> List<Text> {
+  wall = board.wall
+  var lines: List<Text> = [row("", "", columns(["thick", "load", "holds", "soft", "guess"]))]
+  for ring in 0..ring_count {
+    is_overloaded = wall.load(ring) > wall.strength(ring, layout[ring])
+    weak = if is_overloaded { "X".repeat(wall.rings[ring]) } else { "~".repeat(layout[ring]) }
+    notes = columns([
+      "{wall.rings[ring]}",
+      "{wall.load(ring)}",
+      "{wall.strength(ring, layout[ring])}",
+      if layout[ring] > 0 { "{layout[ring]}" } else { "-" },
+      "{(100.0 * suspicion(ring)).to_fixed(0)}%",
+    ])
+    lines.push(row("{ring + 1}", half_ring(board, ring, clay(board, ring, weak)), notes))
+  }
+
+  lines
+}
+
+// Draws what's left when a ring gives way. It and the rings above fill the hollow from the bottom,
+// and the rest piles up on top, so the drawing has as much clay as the pot had.
+pub fn wreck(board: Board, broken: Ring) -> List<Text> {
+  wall = board.wall
+  var fallen = wall.load(broken) + wall.rings[broken], support = max_thickness
+  var lines = List<Text>()
+  for ring in reverse broken + 1..ring_count {
+    caught = min(fallen, hollow[ring])
+    fallen -= caught
+    half = "%".repeat(caught).pad_end(hollow[ring]) + "#".repeat(wall.rings[ring])
+    lines.push(row("{ring + 1}", half, ""))
+    support = half.size
+  }
+
+  while fallen > 0 {
+    // A heap that's `heap_slope` narrower in each row has a base of about this width.
+    support = min(min(fallen, support), (2 * heap_slope * fallen).isqrt())
+    fallen -= support
+    lines.push(row("", "%".repeat(support), ""))
+  }
+
+  lines.reversed()
 }

@@ -14,3 +14,20 @@ test "the profile shows my finds, but only the place of the computer's" {
      8      ##############????????##############         18    62   70+     1
     """
 }
+
+test "the last profile shows the soft spots, and the ring that failed" {
+  board = game_after([cut_move(4, 4, 2)]).board
+  expect revealed(board, samples.sample_layout, _ => 0.5)[3..6].join("\n") == """
+     3    ####~~~                          ~~~####        7    10    20     3   50%
+     4    #########                      #########        9    17    45     -   50%
+     5    ..XXXXXXXXX                  XXXXXXXXX..        9    26    25     4   50%
+    """
+}
+
+test "a wreck has all of the pot's clay" {
+  board = game_after([cut_move(0, 2, 1)]).board
+  broken = each(1..ring_count)
+  drawing = wreck(board, broken).join("\n")
+  expect drawing.count("%") == 2 * board.wall.rings[..=broken].sum()
+  expect drawing.count("%") + drawing.count("#") == 2 * board.wall.clay()
+}

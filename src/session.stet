@@ -4,7 +4,7 @@ import ./computer
 import ./game { Game, Move }
 import ./habits
 import ./hunches { Hunches }
-import ./pot { Cut }
+import ./pot { Cut, Layout }
 import ./profile
 import ./wording
 
@@ -87,7 +87,7 @@ fn Session.play_for_computer(edit self) {
 // Carries on until it's the person's turn or the game is over.
 fn Session.go_on(edit self) {
   if @game.board.turn is :computer and not @is_over() { @play_for_computer() }
-  if @is_over() { @show_ending() } else { @show_pot() }
+  if @game.revealed() is some(layout) { @show_ending(layout) } else { @show_pot() }
 }
 
 fn Session.show_pot(edit self) {
@@ -97,7 +97,24 @@ fn Session.show_pot(edit self) {
   @say(wording.prompt(@game.board))
 }
 
-fn Session.show_ending(edit self) {
-  @say(wording.scores(@game.board))
-  @say(wording.verdict(@game.board))
+fn Session.show_ending(edit self, layout: Layout) {
+  board = @game.board
+  computers_view = @game.view(:computer)
+  @say("")
+  @output += profile.revealed(
+    board,
+    layout,
+    ring => @hunches.chance_of_soft_spot(computers_view, ring),
+  )
+  @say("The guess is how likely the computer thought each ring was to be soft.")
+  @say("")
+  if board.phase is :collapsed(ring, _) {
+    @say(wording.collapse(board.wall, ring, layout[ring]))
+    @say("")
+    @output += profile.wreck(board, ring)
+    @say("")
+  }
+
+  @say(wording.scores(board))
+  @say(wording.verdict(board))
 }

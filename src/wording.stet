@@ -1,7 +1,7 @@
 // The sentences that the player reads.
 import ./commands
 import ./game { Board, Move, Refusal }
-import ./pot { Cut }
+import ./pot { Cut, Ring, Softness, Wall }
 import ./profile
 import ./view { Risk, View }
 
@@ -97,6 +97,11 @@ pub fn scores(board: Board) -> Text {
 
 pub fn prompt(board: Board) -> Str {
   if board.phase is :after_pass { "Your move? A pass now finishes the bowl." } else { "Your move?" }
+}
+
+pub fn collapse(wall: Wall, ring: Ring, softness: Softness) -> Text {
+  "Ring {ring + 1} carries {wall.load(ring)}, but holds only {wall.strength(ring, softness)}."
+    + " It sags, leans, and folds."
 }
 
 pub fn verdict(board: Board) -> Text {

@@ -21,6 +21,11 @@ for pot in 1 2 3; do
   expect_text 'The computer wins by'
 done
 
+printf 'help\ncut 8 12\ny\n' | "$PROGRAM" --pot 1 > out
+check_output
+expect_text '^ 8 +\.+X+\.+ '
+expect_text 'You collapsed the bowl'
+
 # A huge line and bytes that aren't text are just mistakes.
 { head -c 10000000 /dev/zero; printf '\n\377\376\ntap 1\n'; } | "$PROGRAM" --pot 1 > out
 expect_text 'You tap ring 1'
