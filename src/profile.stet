@@ -4,7 +4,7 @@ import ./pot { Layout, Ring, max_thickness, ring_count }
 import ./view { View }
 
 // The radius of the bowl's inside at each ring. It's only for looks, and has no part in the rules.
-const hollow: [Size; ring_count] = [15, 14, 13, 11, 9, 7, 4, 0]
+const hollow: [Size; ring_count] = [16, 15, 13, 10, 7, 4, 1, 0]
 
 const heap_slope = 3
 

@@ -4,13 +4,13 @@ test "the profile shows my finds, but only the place of the computer's" {
   game = game_after([:tap(2), :tap(4), :tap(3), cut_move(0, 2, 1)])
   expect in_play(game.view(:person)).join("\n") == """
                                                       thick  load holds  safe  taps
-     1     .###                              ###.         3     0    15     2
-     2    .#????                            ????#.        5     3    5+     0
+     1    .###                                ###.        3     0    15     2
+     2   .#????                              ????#.       5     3    5+     0
      3    .###~~~                          ~~~###.        6     8    15     1   Y
-     4    #########                      #########        9    14    45     6   Y
-     5    #######????                  ????#######       11    23   35+     2     C
-     6    #########????              ????#########       13    34   45+     2
-     7     ###########????        ????###########        15    47   55+     1
+     4     #########                    #########         9    14    45     6   Y
+     5      #######????              ????#######         11    23   35+     2     C
+     6       #########????        ????#########          13    34   45+     2
+     7        ###########????  ????###########           15    47   55+     1
      8      ##############????????##############         18    62   70+     1
     """
 }
@@ -19,8 +19,8 @@ test "the last profile shows the soft spots, and the ring that failed" {
   board = game_after([cut_move(4, 4, 2)]).board
   expect revealed(board, samples.sample_layout, _ => 0.5)[3..6].join("\n") == """
      3    ####~~~                          ~~~####        7    10    20     3   50%
-     4    #########                      #########        9    17    45     -   50%
-     5    ..XXXXXXXXX                  XXXXXXXXX..        9    26    25     4   50%
+     4     #########                    #########         9    17    45     -   50%
+     5      ..XXXXXXXXX              XXXXXXXXX..          9    26    25     4   50%
     """
 }
 
