@@ -13,8 +13,12 @@ import ./view { View }
 // cut.
 const drift_per_move = 0.5
 
+// An apprentice never guesses, gambles or looks ahead.
+pub type Skill = apprentice | master
+
 // `view` belongs to the potter whose turn it is.
-pub fn choose(view: View, hunches: Hunches) -> Move uses nothing {
+pub fn choose(view: View, hunches: Hunches, skill: Skill = :master) -> Move uses nothing {
+  if skill is :apprentice { return habits.careful_move(view) }
   if view.board.wins_by_passing() { return :pass }
 
   guesses = hunches.guesses(view).sorted_by(guess => -guess.chance)

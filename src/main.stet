@@ -12,6 +12,7 @@ const fresh_pots = 1_000_000
 data Options {
   pot: u64?,     // play pot number N, which is the same every time
   second: Bool,  // let the computer move first
+  easy: Bool,    // play an apprentice, who never guesses or gambles
 }
 
 Options is cli.Cli { pot as "--pot N" }
@@ -22,7 +23,8 @@ fn play(options: Options) {
   game = wheel.new_game(edit rng, if options.second { :computer } else { :person })
   Console.print("One More Clay Ribbon, pot {number}")
 
-  var session = Session(game), input = io.stdin()
+  var session = Session(game, if options.easy { :apprentice } else { :master })
+  var input = io.stdin()
   loop {
     for line in session.take_output() { Console.print(line) }
     if session.is_over() { return }

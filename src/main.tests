@@ -39,3 +39,10 @@ test "a reader that goes away ends the program with 141" with scenarios {
     expect process.wait_for_exit(1m) == 141
   })
 }
+
+test "an apprentice grabs the biggest safe ribbon, where a master looks ahead" with scenarios {
+  with_program(() => {
+    expect run_command("--pot 7 --easy", input: "tap 4\n").stdout.contains("a ribbon of 6.")
+    expect run_command("--pot 7", input: "tap 4\n").stdout.contains("a ribbon of 4.")
+  })
+}

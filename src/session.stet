@@ -1,6 +1,6 @@
 // The conversation with the player: lines come in and lines go out, and no port is used.
 import ./commands
-import ./computer
+import ./computer { Skill }
 import ./game { Game, Move }
 import ./habits
 import ./hunches { Hunches }
@@ -10,14 +10,15 @@ import ./wording
 
 pub type Session {
   game: Game,
+  skill: Skill,
   hunches: Hunches,
   gamble: Cut? = none,  // A risky cut, which is made if the very next line says yes.
   has_quit: Bool = false,
   output: List<Text> = [],
 }
 
-pub fn Session.new(game: Game) -> Session {
-  var session = Session { game, hunches: Hunches() }
+pub fn Session.new(game: Game, skill: Skill = :master) -> Session {
+  var session = Session { game, skill, hunches: Hunches() }
   session.output.extend([wording.welcome, "", profile.legend])
   session.go_on()
   session
@@ -79,7 +80,7 @@ fn Session.play_for_person(edit self, move: Move) {
 }
 
 fn Session.play_for_computer(edit self) {
-  move = computer.choose(@game.view(:computer), @hunches)
+  move = computer.choose(@game.view(:computer), @hunches, @skill)
   @game.play(move) catch _ { panic("the computer only chooses moves that are allowed") }
   @say(wording.computers_move(move))
 }
