@@ -174,6 +174,9 @@ pub fn Game.play(edit self, move: Move) {
     }
   }
 
+  // Whoever collapses the pot loses.
+  claim if succeeds and @board.phase is :collapsed(_, _) { @board.winner() == before.turn.rival() }
+
   // Every game comes to an end.
   claim if succeeds { @board.most_moves_left() < before.most_moves_left() }
 

@@ -80,6 +80,9 @@ fn Session.play_for_person(edit self, move: Move) {
 }
 
 fn Session.play_for_computer(edit self) {
+  // The computer chooses from its own view, and not from the person's.
+  claim before computer.choose(view, _, _) { view == (old @game).view(:computer) }
+
   move = computer.choose(@game.view(:computer), @hunches, @skill)
   @game.play(move) catch _ { panic("the computer only chooses moves that are allowed") }
   @say(wording.computers_move(move))

@@ -1,3 +1,4 @@
+import ./game { Potter }
 import ./samples { cut_move, game_after }
 
 // Returns what's printed in answer to the last of the lines.
@@ -61,4 +62,31 @@ test "a risky cut is made only if the very next line says yes" {
   expect reply(["cut 5 2", "n"], game_after([])) == ["You lift the tool. Your move?"]
   expect reply(["cut 5 2", each("n", "", "look", "dance"), "y"], game_after([]))
     == [commands.Mistake.unknown.message]
+}
+
+test "moving the spots that nobody tapped changes nothing that's printed" {
+  lines: List<Str> = ["tap 3", "hint", "cut 1 2", "cut 7 3", "n", "cut 1 1"]
+  real = session_after(lines, samples.sample_layout)
+  expect not real.is_over()
+
+  lookalikes = pot.all_layouts.filter(
+    layout => Potter.all.all(potter => real.game.view(potter).allows(layout))
+  )
+  expect lookalikes.size > 2
+  for layout in [lookalikes[0], lookalikes[lookalikes.size - 1]] {
+    expect session_after(lines, layout).output == real.output
+  }
+}
+
+test "the computer watches the person's cuts" {
+  session = session_after(["tap 5", "cut 1 1"], samples.sample_layout)
+  view = game_after([]).view(:computer)
+  expect session.hunches.chance_of_soft_spot(view, 4)
+    > Hunches().chance_of_soft_spot(view, 4) + 0.01
+}
+
+fn session_after(lines: [Str], layout: Layout) -> Session {
+  var session = Session(game_after([], layout))
+  for line in lines { session.answer(line) }
+  session
 }
