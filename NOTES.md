@@ -14,3 +14,16 @@
 4. The computer knows only the soft spots that it has tapped, and so do I.
 5. A new pot stands, and a cut that the game calls safe never brings it down.
 6. Every game comes to an end.
+
+## Other rules that a player would notice
+- A cut has to leave at least 1 layer in each ring, and a potter can tap each ring only once. A line
+  that's refused costs no turn.
+- Equal scores are a draw.
+- The odds on a risky cut treat every layout that the player can't rule out as equally likely. Only
+  a yes on the very next line makes the cut. Any other line drops it, and is then read as usual.
+- If several rings are overloaded, the profile marks them all with X, and the bowl folds at the highest.
+- The computer's play has no randomness, so the same pot and the same moves give the same game.
+- With `--easy` the computer still shows its guesses at the end, but doesn't play by them.
+- A blank line draws the bowl again. `quit` and the end of the input leave with no winner, and
+  don't reveal the soft spots.
+- The exit code is 0 whoever wins, and 2 for a wrong option or input that can't be read.
