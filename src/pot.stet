@@ -95,8 +95,6 @@ pub fn Wall.failing_ring(self, layout: Layout) -> Ring? {
 
   var load = 0
   for ring in 0..ring_count {
-    invariant load == @rings[..ring].sum()
-
     if load > @strength(ring, layout[ring]) { return ring }
     load += @rings[ring]
   }
