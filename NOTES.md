@@ -21,6 +21,8 @@
 - Equal scores are a draw.
 - The odds on a risky cut treat every layout that the player can't rule out as equally likely. Only
   a yes on the very next line makes the cut. Any other line drops it, and is then read as usual.
+- A layer is drawn as `~` if it's soft in every layout that the player can't rule out, even in an
+  untapped ring, and as `?` if it's soft in only some. A ring has a `+` just when it has a `?`.
 - If several rings are overloaded, the profile marks them all with X, and the bowl folds at the highest.
 - The computer's play has no randomness, so the same pot and the same moves give the same game.
 - With `--easy` the computer still shows its guesses at the end, but doesn't play by them.

@@ -46,3 +46,14 @@ test "an apprentice grabs the biggest safe ribbon, where a master looks ahead" w
     expect run_command("--pot 7", input: "tap 4\n").stdout.contains("a ribbon of 4.")
   })
 }
+
+test "a spot that only one ring can have is drawn as soft, with no +" with scenarios {
+  set_time_limit(120s)
+  with_program(() => {
+    input = "cut 4-5 2\ncut 1 4\ncut 3-5 1\n" + "cut 6-8 1\n".repeat(3) + "cut 5 1\n"
+    lines = run_command("--pot 2", input: input).stdout.lines().last_items(8)
+    expect lines[0]
+      == " 5     .....###~~~~              ~~~~###.....         7    11    15     0     C"
+    expect lines[6] == "That cut is sure to collapse the bowl. Cut anyway? (y/n)"
+  })
+}

@@ -46,11 +46,10 @@ pub fn in_play(view: View) -> List<Text> {
   wall = view.board.wall
   var lines: List<Text> = [row("", "", columns(["thick", "load", "holds", "safe", "taps"]))]
   for ring in 0..ring_count {
+    least = view.least_softness(ring)
     worst = view.worst_softness(ring)
-    is_certain = view.doubt(ring) == 0
-    weak_mark = if is_certain { "~" } else { "?" }
-    least = wall.strength(ring, worst)
-    holds = if is_certain { "{least}" } else { "{least}+" }
+    strength = wall.strength(ring, worst)
+    holds = if least == worst { "{strength}" } else { "{strength}+" }
     notes = columns([
       "{wall.rings[ring]}",
       "{wall.load(ring)}",
@@ -58,7 +57,7 @@ pub fn in_play(view: View) -> List<Text> {
       "{view.safe_depth(ring)}",
       tap_marks(view.board, ring),
     ])
-    layers = clay(view.board, ring, weak_mark.repeat(worst))
+    layers = clay(view.board, ring, "~".repeat(least).pad_end(worst, '?'))
     lines.push(row("{ring + 1}", half_ring(view.board, ring, layers), notes))
   }
 

@@ -1,4 +1,6 @@
-import ./samples { cut_move, game_after }
+import ./game { Potter }
+import ./notebook { Notebook }
+import ./samples { LayoutNumber, Step, cut_move, game_after }
 
 test "the profile shows my finds, but only the place of the computer's" {
   game = game_after([:tap(2), :tap(4), :tap(3), cut_move(0, 2, 1)])
@@ -13,6 +15,38 @@ test "the profile shows my finds, but only the place of the computer's" {
      7        ###########????  ????###########           15    47   55+     1
      8      ##############????????##############         18    62   70+     1
     """
+}
+
+test "a ring that must hide one of two spots is partly sure and partly in doubt" {
+  game = game_after([:tap(1), :pass, :tap(3), :pass, :tap(5), :pass, :tap(6), :pass, :tap(7)])
+  expect in_play(game.view(:person))[3..6].join("\n") == """
+     3    ###?~~~                          ~~~?###        7    10   15+     1
+     4     #########                    #########         9    17    45     5   Y
+     5      #######?~~~              ~~~?#######         11    26   35+     1
+    """
+}
+
+test "the profile says just what follows from my taps and from the loads that stood" (
+  number: LayoutNumber,
+  steps: List<Step>,
+  me: Potter,
+) {
+  layout = pot.all_layouts[number]
+  var game = game_after([], layout), notebook = Notebook(samples.sample_wall)
+  for step in steps {
+    var next = game
+    next.play(step.move()) catch _ { continue }
+    if next.board.is_over() { continue }
+    match step.move() {
+      :cut(cut) => notebook = notebook.after(cut)
+      :tap(ring) => if game.board.turn == me { notebook.hear(ring, layout[ring]) }
+      :pass => {}
+    }
+
+    game = next
+  }
+
+  notebook.expect_drawn(in_play(game.view(me))[1..])
 }
 
 test "the last profile shows the soft spots, and the ring that failed" {

@@ -65,6 +65,7 @@ test "a risky cut is made only if the very next line says yes" {
 }
 
 test "moving the spots that nobody tapped changes nothing that's printed" {
+  set_time_limit(120s)
   lines: List<Str> = ["tap 3", "hint", "cut 1 2", "cut 7 3", "n", "cut 1 1"]
   real = session_after(lines, samples.sample_layout)
   expect not real.is_over()

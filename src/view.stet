@@ -31,7 +31,8 @@ pub proof fn worst_is_no_firmer(view: View, layout: Layout, ring: Ring) {
   claim layout[ring] <= view.worst_softness(ring)
 }
 
-// The layers that a tap could show to be firm after all.
+// The layers that a careful potter leaves in a ring for want of a tap. It's a quick measure for
+// choosing where to tap, and counts layers that are sure to be soft too.
 pub fn View.doubt(self, ring: Ring) -> Softness {
   if @found[ring] is none { @worst_softness(ring) } else { 0 }
 }
@@ -60,11 +61,20 @@ pub fn View.allows(self, layout: Layout) -> Bool {
   true
 }
 
+fn View.possible_layouts(self) -> List<Layout> { pot.all_layouts.filter(layout => @allows(layout)) }
+
+// The layers that are sure to be soft. An untapped ring has some if a spot fits nowhere else.
+pub fn View.least_softness(self, ring: Ring) -> Softness {
+  var least = @worst_softness(ring)
+  for layout in @possible_layouts() { least = min(least, layout[ring]) }
+  least
+}
+
 // Of the `possible` ways that the soft spots could lie, `fatal` make the cut collapse the pot.
 pub data Risk { fatal: Size, possible: Size }
 
 pub fn View.risk(self, cut: Cut) -> Risk {
-  possible = pot.all_layouts.filter(layout => @allows(layout))
+  possible = @possible_layouts()
   fatal = possible.count(layout => not @board.wall.survives(cut, layout))
   Risk { fatal, possible: possible.size }
 }
