@@ -60,6 +60,17 @@ pub fn Board.winner(self) -> Potter? {
   }
 }
 
+// The only reasons to refuse a move.
+pub spec fn Board.refusal(self, move: Move) -> Refusal? {
+  if @is_over() { return :game_over }
+  match move {
+    :cut(cut) if any ring in cut.top..=cut.bottom { @wall.rings[ring] <= cut.depth } =>
+      :cuts_through
+    :tap(ring) if @has_tapped(@turn, ring) => :already_tapped
+    :cut(_) | :tap(_) | :pass => none
+  }
+}
+
 // No game lasts for more moves than this. A cut or a tap uses something up, and only one pass can
 // come before each.
 spec fn Board.most_moves_left(self) -> Int {
@@ -144,14 +155,8 @@ pub proof fn safe_cuts_stand(game: Game, potter: Potter, cut: Cut) {
 pub fn Game.play(edit self, move: Move) {
   spec before = old @board
 
-  // Only these moves are refused, and a refused move changes nothing.
-  claim fails
-    == (before.is_over() or match move {
-      :cut(cut) => any ring in cut.top..=cut.bottom { before.wall.rings[ring] <= cut.depth }
-      :tap(ring) => before.has_tapped(before.turn, ring)
-      :pass => false
-    })
-
+  // A move is refused just when the rules say so, and then it changes nothing.
+  claim if before.refusal(move) is some(reason) { fails reason } else { succeeds }
   claim if fails { self == old self } else { @board.turn != before.turn }
   claim @board.thrown == before.thrown and @layout == old @layout
 

@@ -1,4 +1,6 @@
 // The conversation with the player: lines come in and lines go out, and no port is used.
+part proofs/session
+
 import ./commands
 import ./computer { Skill }
 import ./game { Game, Move }
@@ -6,6 +8,7 @@ import ./habits
 import ./hunches { Hunches }
 import ./pot { Cut, Layout }
 import ./profile
+import ./view { View }
 import ./wording
 
 pub type Session {
@@ -30,6 +33,15 @@ pub fn Session.is_over(self) -> Bool { @has_quit or @game.board.is_over() }
 pub fn Session.take_output(edit self) -> List<Text> { replace(edit @output, []) }
 
 pub fn Session.answer(edit self, line: Str) {
+  // A cut that could collapse the bowl is made only by a yes, on the line after its warning.
+  claim before Session.play_for_person(_, move) {
+    if move is :cut(cut) and is_risky((old @game).view(:person), cut) {
+      old @gamble == cut and commands.parse returned :yes
+    }
+  }
+
+  claim if @gamble is some(cut) { Session.consider(cut: cut) called and wording.warning called }
+
   gamble = @gamble.take()
   command = commands.parse(line) catch mistake {
     @say(mistake.message)
@@ -56,8 +68,16 @@ pub fn Session.quit(edit self) {
 
 fn Session.say(edit self, line: Str) { @output.push(line) }
 
+spec fn is_risky(view: View, cut: Cut) -> Bool {
+  view.board.wall.trimmed(cut) is not none and not view.is_safe(cut)
+}
+
 // Asks before a cut that could lose the game, so that a slip of the finger can't.
 fn Session.consider(edit self, cut: Cut) {
+  // The cut is judged, and its odds are given, by what the person knows.
+  claim (wording.warning called) == is_risky((old @game).view(:person), cut)
+  claim before wording.warning(risk) { risk == (old @game).view(:person).risk(cut) }
+
   view = @game.view(:person)
   if view.board.wall.trimmed(cut) is not none and not view.is_safe(cut) {
     @gamble = cut
@@ -68,6 +88,12 @@ fn Session.consider(edit self, cut: Cut) {
 }
 
 fn Session.play_for_person(edit self, move: Move) {
+  // A refused move costs no turn, and its reason comes from the board alone.
+  claim (Session.go_on called) == ((old @game.board).refusal(move) is none)
+  claim if (old @game.board).refusal(move) is some(reason) {
+    @game == old @game and @output == old @output + [wording.refusal(reason)]
+  }
+
   before = @game.board
   @game.play(move) catch refusal {
     @say(wording.refusal(refusal))
@@ -95,10 +121,18 @@ fn Session.go_on(edit self) {
 }
 
 fn Session.show_pot(edit self) {
-  @say("")
-  @output += profile.in_play(@game.view(:person))
-  @say(wording.scores(@game.board))
-  @say(wording.prompt(@game.board))
+  // All of it comes from what the person knows.
+  claim @output == old @output + turn_screen(@game.view(:person))
+
+  @output += turn_screen(@game.view(:person))
+}
+
+fn turn_screen(view: View) -> List<Text> {
+  var lines: List<Text> = [""]
+  lines += profile.in_play(view)
+  lines.push(wording.scores(view.board))
+  lines.push(wording.prompt(view.board))
+  lines
 }
 
 fn Session.show_ending(edit self, layout: Layout) {

@@ -1,5 +1,7 @@
 import ./game { Potter }
-import ./samples { cut_move, game_after }
+import ./notebook { Notebook }
+import ./samples { LayoutNumber, Step, cut_move, game_after }
+import ./view { Risk }
 
 // Returns what's printed in answer to the last of the lines.
 fn reply(lines: [Str], game: Game) -> List<Text> {
@@ -76,6 +78,74 @@ test "moving the spots that nobody tapped changes nothing that's printed" {
   expect lookalikes.size > 2
   for layout in [lookalikes[0], lookalikes[lookalikes.size - 1]] {
     expect session_after(lines, layout).output == real.output
+  }
+}
+
+test "what the computer's taps found shows in no drawing, hint or warning" {
+  line = each("look", "hint", "cut 4 2", "cut 5 2", "quit")
+  computers_taps: List<Move> = [:pass, :tap(3), :pass, :tap(4)]
+  expect reply([line], game_after(computers_taps, [0, 0, 3, 0, 4, 0, 2, 0]))
+    == reply([line], game_after(computers_taps, [0, 2, 0, 4, 0, 3, 0, 0]))
+}
+
+test "my own taps settle the odds on a cut" {
+  game = game_after([:tap(4), :pass])
+  expect reply(["cut 5 2"], game) == ["That cut is sure to collapse the bowl. Cut anyway? (y/n)"]
+  expect reply(["cut 4 2"], game)[0] == "You shave 2 layers off ring 4: a ribbon of 2."
+}
+
+// Reads what was just printed as a careful player would, noting each cut and checking the drawing.
+fn read_along(edit session: Session, edit notebook: Notebook) {
+  lines = session.take_output()
+  for at, line in lines {
+    match line.replace("The computer shaves", "You shave").words().list() {
+      ["You", "shave", depth, _, "off", _, run, ..] => {
+        :play(:cut(cut)) = commands.parse("cut {run.trim_suffix(":")} {depth}") else panic("a cut")
+        notebook = notebook.after(cut)
+      }
+      ["thick", "load", "holds", "safe", "taps"] => notebook.expect_drawn(lines[at + 1..at + 9])
+      else => {}
+    }
+  }
+}
+
+// Types the cut, and checks any warning. It goes ahead if the bowl will stand, to make games long.
+fn try_cut(edit session: Session, notebook: Notebook, cut: Cut, layout: Layout) {
+  wall = session.game.board.wall
+  session.answer(commands.spell(cut))
+  if wall.trimmed(cut) is none {
+    expect session.output == [wording.refusal(:cuts_through)]
+  } else if notebook.is_safe(cut) {
+    expect session.output[0].starts_with("You shave ")
+  } else {
+    possible = notebook.layouts.size
+    fatal = possible - notebook.after(cut).layouts.size
+    expect session.output == [wording.warning(Risk { fatal, possible })]
+    session.answer(if wall.survives(cut, layout) { "y" } else { "n" })
+  }
+}
+
+test "each drawing and warning follows from my taps and the cuts that were announced" (
+  number: LayoutNumber,
+  steps: List<Step>,
+  first: Potter,
+) {
+  layout = pot.all_layouts[number]
+  var session = Session(game_after([], layout, first), :apprentice)
+  var notebook = Notebook(samples.sample_wall)
+  read_along(edit session, edit notebook)
+  for step in steps {
+    if session.is_over() { break }
+    match step.move() {
+      :cut(cut) => try_cut(edit session, notebook, cut, layout)
+      :tap(ring) => {
+        session.answer("tap {ring + 1}")
+        notebook.hear(ring, layout[ring])
+      }
+      :pass => session.answer("pass")
+    }
+
+    read_along(edit session, edit notebook)
   }
 }
 
