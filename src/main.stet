@@ -2,8 +2,14 @@
 import cli
 import io
 import random
+import ./computer
+import ./hunches
 import ./session { Session }
 import ./wheel
+
+// Nothing gets around the claims on how the computer learns and chooses.
+claim never uses hunches.Hunches.watch except [Session.play_for_person]
+claim never uses computer.choose except [Session.play_for_computer]
 
 // A new pot's number is short enough to type again.
 const fresh_pots = 1_000_000

@@ -94,6 +94,10 @@ fn Session.play_for_person(edit self, move: Move) {
     @game == old @game and @output == old @output + [wording.refusal(reason)]
   }
 
+  // The computer's hunches are fed each move that's made, and only what both potters see.
+  claim Hunches.watch.calls.size == if (old @game.board).refusal(move) is none { 1 } else { 0 }
+  claim before Hunches.watch(_, board, watched) { board == old @game.board and watched == move }
+
   before = @game.board
   @game.play(move) catch refusal {
     @say(wording.refusal(refusal))
@@ -106,8 +110,14 @@ fn Session.play_for_person(edit self, move: Move) {
 }
 
 fn Session.play_for_computer(edit self) {
-  // The computer chooses from its own view, and not from the person's.
-  claim before computer.choose(view, _, _) { view == (old @game).view(:computer) }
+  proved require @game.board.turn is :computer
+
+  // The computer chooses from its own view and hunches, and learns nothing from its own move.
+  claim before computer.choose(view, hunches, skill) {
+    view == (old @game).view(:computer) and identical(hunches, old @hunches) and skill == old @skill
+  }
+
+  claim identical(@hunches, old @hunches)
 
   move = computer.choose(@game.view(:computer), @hunches, @skill)
   @game.play(move) catch _ { panic("the computer only chooses moves that are allowed") }
@@ -116,6 +126,8 @@ fn Session.play_for_computer(edit self) {
 
 // Carries on until it's the person's turn or the game is over.
 fn Session.go_on(edit self) {
+  claim @game.board.turn is :person or @is_over()
+
   if @game.board.turn is :computer and not @is_over() { @play_for_computer() }
   if @game.revealed() is some(layout) { @show_ending(layout) } else { @show_pot() }
 }
@@ -136,6 +148,11 @@ fn turn_screen(view: View) -> List<Text> {
 }
 
 fn Session.show_ending(edit self, layout: Layout) {
+  // The guesses are the computer's own.
+  claim before Hunches.chance_of_soft_spot(hunches, view, _) {
+    view == (old @game).view(:computer) and identical(hunches, old @hunches)
+  }
+
   board = @game.board
   computers_view = @game.view(:computer)
   @say("")

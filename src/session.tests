@@ -156,8 +156,63 @@ test "the computer watches the person's cuts" {
     > Hunches().chance_of_soft_spot(view, 4) + 0.01
 }
 
-fn session_after(lines: [Str], layout: Layout) -> Session {
-  var session = Session(game_after([], layout))
+test "the computer plays by what it makes of my cuts" {
+  game = game_after([:tap(4), :tap(2), cut_move(0, 0, 1)])
+  var hunches = Hunches()
+  hunches.watch(game_after([]).board, :tap(4))
+  hunches.watch(game_after([:tap(4), :tap(2)]).board, cut_move(0, 0, 1))
+  informed = computer.choose(game.view(:computer), hunches)
+  expect informed != computer.choose(game.view(:computer), Hunches())
+  expect session_after(["tap 5", "cut 1 1"], samples.sample_layout).game
+    == game_after([:tap(4), :tap(2), cut_move(0, 0, 1), informed])
+}
+
+test "what my tap found changes neither the computer's hunches nor its moves" {
+  lines: List<Str> = ["tap 5", "cut 1 1"]
+  soft = session_after(lines, [0, 0, 3, 0, 4, 0, 2, 0])
+  firm = session_after(lines, [0, 0, 3, 4, 0, 0, 2, 0])
+  expect soft.hunches == firm.hunches and soft.game.board == firm.game.board
+}
+
+test "the ending has the computer's own guesses, and folds at the highest overloaded ring" {
+  game = game_after([:tap(2), :tap(6), :tap(1), :tap(3)])
+  expect reply(["cut 4-6 6", "y"], game).join("\n") == """
+    You shave 6 layers off rings 4-6: a ribbon of 18.
+
+                                                      thick  load holds  soft guess
+     1    ####                                ####        4     0    20     -    0%
+     2   ######                              ######       6     4    30     -   40%
+     3    ####~~~                          ~~~####        7    10    20     3   40%
+     4     ......XXX                    XXX......         3    17    15     -    0%
+     5      ......XXXXX              XXXXX......          5    20     5     4   40%
+     6       ......#######        #######......           7    25    35     -   40%
+     7        #############~~  ~~#############           15    32    65     2  100%
+     8      ####################################         18    47    90     -   40%
+    The guess is how likely the computer thought each ring was to be soft.
+
+    Ring 4 carries 17, but holds only 15. It sags, leans, and folds.
+
+                            %%%%
+                        %%%%%%%%%%%%
+     5            #####%%%%%%%%%%%%%%#####
+     6             #######%%%%%%%%#######
+     7        ###############%%###############
+     8      ####################################
+
+    Clay: you 18 + computer 0 + bowl 65 = 83.
+    You collapsed the bowl, so the computer wins.
+    """
+}
+
+test "the guesses at the end come from my cuts, even for an apprentice" {
+  lines: List<Str> = ["tap 5", "cut 1 1", "cut 8 12", "y"]
+  output = session_after(lines, samples.sample_layout, :apprentice).output
+  ring_5 = output.first_where(line => line.starts_with(" 5 ") and line.ends_with("%")) else ""
+  expect ring_5.trim_suffix("%").words().last()?.to_int() is some(percent) and 43 < percent < 100
+}
+
+fn session_after(lines: [Str], layout: Layout, skill: Skill = :master) -> Session {
+  var session = Session(game_after([], layout), skill)
   for line in lines { session.answer(line) }
   session
 }
