@@ -1,4 +1,6 @@
 // The rules of play. A Game holds the soft spots, and its Board holds all that both potters see.
+part proofs/game
+
 import ./pot { Cut, Layout, Ring, Softness, Wall, ring_count, stands }
 import ./view { View }
 
@@ -94,8 +96,22 @@ pub type Game { pub readonly board: Board, layout: Layout }
   claim pot.is_valid_layout(@layout)
   claim every ring in 0..ring_count { @layout[ring] <= @board.limits[ring] }
 
+  // It also rules out a soft rim, and each layout in which the pot would be down by now.
+  claim @board.limits[0] == 0
+  claim if not @board.is_over() {
+    every ring in 0..ring_count { @board.limits[ring] <= @board.wall.spare(ring) }
+  }
+
 pub fn Game.new(wall: Wall, layout: Layout, first: Potter) -> Game {
   require pot.is_valid_layout(layout), wall.failing_ring(layout) is none
+
+  // Nobody starts with any clay or taps, or knows more than that the pot stands.
+  claim result.board == Board { thrown: wall, wall, turn: first, limits: result.board.limits }
+  claim every other: Layout {
+    if pot.is_valid_layout(other) and stands(wall, other) {
+      every ring in 0..ring_count { other[ring] <= result.board.limits[ring] }
+    }
+  }
 
   var limits: Layout = [pot.deepest_spot; ring_count]
   limits[0] = 0
@@ -106,8 +122,10 @@ pub fn Game.new(wall: Wall, layout: Layout, first: Potter) -> Game {
 pub fn Game.suppose(board: Board, layout: Layout) -> Game {
   require board.score(:person) + board.score(:computer) + board.wall.clay() == board.thrown.clay()
   require not board.is_over(), board.wall.failing_ring(layout) is none
-  require pot.is_valid_layout(layout)
-  require every ring in 0..ring_count { layout[ring] <= board.limits[ring] }
+  require pot.is_valid_layout(layout), board.limits[0] == 0
+  require every ring in 0..ring_count {
+    layout[ring] <= board.limits[ring] <= board.wall.spare(ring)
+  }
 
   Game { board, layout }
 }
@@ -127,28 +145,6 @@ pub fn Game.revealed(self) -> Layout? {
   claim result == if @board.is_over() { some(@layout) } else { none }
 
   if @board.is_over() { @layout } else { none }
-}
-
-// Moving the soft spots among the rings that a potter hasn't tapped changes nothing that they see.
-pub proof fn untapped_spots_are_hidden(a: Game, b: Game, potter: Potter) {
-  require a.board == b.board
-  require every ring in 0..ring_count {
-    if a.board.has_tapped(potter, ring) { a.layout[ring] == b.layout[ring] }
-  }
-
-  claim a.view(potter) == b.view(potter)
-}
-
-pub proof fn safe_cuts_stand(game: Game, potter: Potter, cut: Cut) {
-  claim if game.view(potter).is_safe(cut) {
-    game.board.wall.trimmed(cut) is some(wall) and stands(wall, game.layout)
-  }
-
-  prove every ring in 0..ring_count {
-    game.layout[ring] <= game.view(potter).worst_softness(ring)
-  } by {
-    view.worst_is_no_firmer(game.view(potter), game.layout, ring)
-  }
 }
 
 // Makes a move for the potter whose turn it is.
@@ -176,6 +172,15 @@ pub fn Game.play(edit self, move: Move) {
       @board.has_tapped(potter, ring)
         == (before.has_tapped(potter, ring)
           or (succeeds and potter == before.turn and move == :tap(ring)))
+    }
+  }
+
+  // A move rules a layout out only if the pot is seen to stand where that layout would break it.
+  claim every layout: Layout {
+    if pot.is_valid_layout(layout) and stands(@board.wall, layout) {
+      every ring in 0..ring_count {
+        if layout[ring] <= before.limits[ring] { layout[ring] <= @board.limits[ring] }
+      }
     }
   }
 
@@ -207,14 +212,4 @@ pub fn Game.play(edit self, move: Move) {
   }
 
   @board.turn = mover.rival()
-}
-
-// While the pot stands, a move puts nothing about the soft spots on the board.
-pub fn moves_keep_the_secret(edit a: Game, edit b: Game, move: Move) -> Bool {
-  require a.board == b.board
-  claim if succeeds { result }
-
-  a.play(move)
-  b.play(move)
-  a.board == b.board or a.board.phase is :collapsed(_, _) or b.board.phase is :collapsed(_, _)
 }

@@ -1,6 +1,7 @@
 // The bowl's physics: what each ring carries, what it can carry, and what a cut takes off.
 //
 // Clay is counted in layers. One layer of one ring weighs 1 and scores 1.
+part proofs/pot
 
 pub const ring_count = 8
 pub const longest_run = 3

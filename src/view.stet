@@ -1,4 +1,6 @@
 // What one potter knows, and what follows from it for certain.
+part proofs/view
+
 import ./game { Board, Potter }
 import ./pot { Cut, Layout, Ring, Softness, ring_count }
 
@@ -22,15 +24,6 @@ pub fn View.worst_softness(self, ring: Ring) -> Softness {
   pot.spot_depths.last_where(depth => depth <= limit and not @found.has(some(depth))) else 0
 }
 
-pub proof fn worst_is_no_firmer(view: View, layout: Layout, ring: Ring) {
-  require pot.is_valid_layout(layout), layout[ring] <= view.board.limits[ring]
-  require every other in 0..ring_count {
-    view.found[other] is none or view.found[other] == layout[other]
-  }
-
-  claim layout[ring] <= view.worst_softness(ring)
-}
-
 // The layers that a careful potter leaves in a ring for want of a tap. It's a quick measure for
 // choosing where to tap, and counts layers that are sure to be soft too.
 pub fn View.doubt(self, ring: Ring) -> Softness {
@@ -52,7 +45,15 @@ pub fn View.is_safe(self, cut: Cut) -> Bool { @board.wall.survives(cut, @worst_c
 pub fn View.safe_depth(self, ring: Ring) -> Int { @board.wall.spare(ring) - @worst_softness(ring) }
 
 // Whether the soft spots could lie like this, for all that the potter knows.
+pub spec fn View.is_possible(self, layout: Layout) -> Bool {
+  pot.is_valid_layout(layout) and every ring in 0..ring_count {
+    layout[ring] <= @board.limits[ring] and (@found[ring] is none or @found[ring] == layout[ring])
+  }
+}
+
 pub fn View.allows(self, layout: Layout) -> Bool {
+  claim if pot.is_valid_layout(layout) { result == @is_possible(layout) }
+
   for ring in 0..ring_count {
     if layout[ring] > @board.limits[ring] { return false }
     if @found[ring] is some(softness) and softness != layout[ring] { return false }
@@ -61,19 +62,41 @@ pub fn View.allows(self, layout: Layout) -> Bool {
   true
 }
 
-fn View.possible_layouts(self) -> List<Layout> { pot.all_layouts.filter(layout => @allows(layout)) }
+fn View.possible_layouts(self) -> List<Layout> {
+  claim every layout: Layout { result.has(layout) == @is_possible(layout) } by {
+    pot.all_layouts_are_listed(layout)
+  }
+
+  pot.all_layouts.filter(layout => @allows(layout))
+}
 
 // The layers that are sure to be soft. An untapped ring has some if a spot fits nowhere else.
 pub fn View.least_softness(self, ring: Ring) -> Softness {
-  var least = @worst_softness(ring)
-  for layout in @possible_layouts() { least = min(least, layout[ring]) }
-  least
+  claim every layout: Layout {
+    if @is_possible(layout) { result <= layout[ring] }
+  }
+
+  claim any layout: Layout { @is_possible(layout) and layout[ring] == result }
+
+  possible = @possible_layouts()
+  firmest = possible.min_by(layout => layout[ring]) else panic("the real layout is always possible")
+  firmest[ring]
 }
 
 // Of the `possible` ways that the soft spots could lie, `fatal` make the cut collapse the pot.
 pub data Risk { fatal: Size, possible: Size }
 
 pub fn View.risk(self, cut: Cut) -> Risk {
+  claim result.possible == pot.all_layouts.count(layout => @is_possible(layout))
+  claim if @board.wall.trimmed(cut) is some(wall) {
+    result.fatal
+      == pot.all_layouts.count(layout => @is_possible(layout) and not pot.stands(wall, layout))
+  }
+
+  prove every layout in pot.all_layouts { pot.is_valid_layout(layout) } by {
+    pot.all_layouts_are_listed(layout)
+  }
+
   possible = @possible_layouts()
   fatal = possible.count(layout => not @board.wall.survives(cut, layout))
   Risk { fatal, possible: possible.size }

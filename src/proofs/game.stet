@@ -1,0 +1,78 @@
+part of game
+
+// Moving the soft spots among the rings that a potter hasn't tapped changes nothing that they see.
+pub proof fn untapped_spots_are_hidden(a: Game, b: Game, potter: Potter) {
+  require a.board == b.board
+  require every ring in 0..ring_count {
+    if a.board.has_tapped(potter, ring) { a.layout[ring] == b.layout[ring] }
+  }
+
+  claim a.view(potter) == b.view(potter)
+}
+
+// While the pot stands, a move puts nothing about the soft spots on the board.
+pub fn moves_keep_the_secret(edit a: Game, edit b: Game, move: Move) -> Bool {
+  require a.board == b.board
+  claim if succeeds { result }
+
+  a.play(move)
+  b.play(move)
+  a.board == b.board or a.board.phase is :collapsed(_, _) or b.board.phase is :collapsed(_, _)
+}
+
+pub proof fn safe_cuts_stand(game: Game, potter: Potter, cut: Cut) {
+  claim if game.view(potter).is_safe(cut) {
+    game.board.wall.trimmed(cut) is some(wall) and stands(wall, game.layout)
+  }
+
+  prove every ring in 0..ring_count {
+    game.layout[ring] <= game.view(potter).worst_softness(ring)
+  } by {
+    view.worst_is_no_firmer(game.view(potter), game.layout, ring)
+  }
+}
+
+pub proof fn truth_is_possible(game: Game, potter: Potter) {
+  claim game.view(potter).is_possible(game.layout)
+}
+
+// The `safe` column has the deepest cut that the game would make without asking.
+pub proof fn safe_depth_is_exact(game: Game, potter: Potter, cut: Cut) {
+  require not game.board.is_over(), cut.top == cut.bottom
+  claim game.view(potter).is_safe(cut) == (cut.depth <= game.view(potter).safe_depth(cut.top))
+
+  spec worst = game.view(potter).worst_case()
+  prove every ring in 0..ring_count { worst[ring] <= game.board.limits[ring] }
+  pot.spare_layers_can_go(game.board.wall, worst, cut)
+}
+
+// A ring's worst softness is the greatest that it has in any possible layout.
+pub proof fn worst_softness_is_exact(game: Game, potter: Potter, ring: Ring) {
+  spec seen = game.view(potter)
+  claim every layout: Layout {
+    if seen.is_possible(layout) { layout[ring] <= seen.worst_softness(ring) }
+  } by {
+    view.worst_is_no_firmer(seen, layout, ring)
+  }
+
+  claim any layout: Layout {
+    seen.is_possible(layout) and layout[ring] == seen.worst_softness(ring)
+  }
+
+  truth_is_possible(game, potter)
+  prove seen.is_possible(seen.at_its_worst(game.layout, ring))
+}
+
+// There are no false alarms.
+pub proof fn unsafe_cuts_could_collapse(game: Game, potter: Potter, cut: Cut, trimmed: Wall) {
+  spec seen = game.view(potter)
+
+  require game.board.wall.trimmed(cut) == trimmed, not seen.is_safe(cut)
+
+  claim any layout: Layout { seen.is_possible(layout) and not stands(trimmed, layout) }
+
+  truth_is_possible(game, potter)
+  if trimmed.failing_ring(seen.worst_case()) is some(ring) {
+    prove pot.is_overloaded(trimmed, seen.at_its_worst(game.layout, ring), ring)
+  }
+}

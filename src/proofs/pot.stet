@@ -1,0 +1,54 @@
+part of pot
+
+// The odds and the drawing are worked out from this list, so it has to have every layout.
+pub proof fn all_layouts_are_listed(layout: Layout) {
+  claim all_layouts.has(layout) == is_valid_layout(layout)
+
+  prove all_layouts.all(is_valid_layout)
+
+  if is_valid_layout(layout)
+      and layout.find(2) is some(two)
+      and layout.find(3) is some(three)
+      and layout.find(4) is some(four) {
+    prove layout == placed(two, three, four)
+    placed_is_listed(two, three, four)
+  }
+}
+
+proof fn placed_is_listed(two: Ring, three: Ring, four: Ring) {
+  require two > 0, three > 0, four > 0, two != three, two != four, three != four
+  claim all_layouts.has(placed(two, three, four))
+
+  // Each spot's place is counted among the rings that the shallower ones left free.
+  spec at = 30 * (two - 1)
+    + 5 * (three - 1 - Int(two < three))
+    + (four - 1 - Int(two < four) - Int(three < four))
+  prove all_layouts[at] == placed(two, three, four) by {
+    cases two
+    cases three
+    cases four
+  }
+}
+
+fn placed(two: Ring, three: Ring, four: Ring) -> Layout {
+  var layout: Layout = [0; ring_count]
+  layout[two] = 2
+  layout[three] = 3
+  layout[four] = 4
+  layout
+}
+
+// A ring that's cut alone can lose just those spare layers that aren't soft.
+pub proof fn spare_layers_can_go(wall: Wall, layout: Layout, cut: Cut) {
+  require cut.top == cut.bottom, every ring in 0..ring_count { layout[ring] <= wall.spare(ring) }
+  require layout[0] == 0
+  claim wall.survives(cut, layout) == (cut.depth <= wall.spare(cut.top) - layout[cut.top])
+
+  if wall.trimmed(cut) is some(after) {
+    prove after.load(cut.top) == wall.load(cut.top)
+    prove every ring in 0..ring_count {
+      is_overloaded(after, layout, ring)
+        == (ring == cut.top and cut.depth > wall.spare(ring) - layout[ring])
+    }
+  }
+}
