@@ -18,6 +18,10 @@ pub type Skill = apprentice | master
 
 // `view` belongs to the potter whose turn it is.
 pub fn choose(view: View, hunches: Hunches, skill: Skill = :master) -> Move uses nothing {
+  proved require not view.board.is_over(), view.is_of(view.board.turn)
+  claim view.board.refusal(result) is none
+  claim if skill is :apprentice and result is :cut(cut) { view.is_safe(cut) }
+
   if skill is :apprentice { return habits.careful_move(view) }
   if view.board.wins_by_passing() { return :pass }
 
@@ -35,6 +39,9 @@ pub fn choose(view: View, hunches: Hunches, skill: Skill = :master) -> Move uses
 
 // The careful move comes first, so that it wins ties and sets a high bar for the others.
 fn candidates(view: View) -> List<Move> {
+  proved require not view.board.is_over(), view.is_of(view.board.turn)
+  claim every move in result { view.board.refusal(move) is none }
+
   var moves: List<Move> = [habits.careful_move(view)]
   for cut in view.board.wall.surviving_cuts([0; ring_count]) { moves.push_unique(:cut(cut)) }
   for ring in 0..ring_count {

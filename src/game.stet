@@ -54,6 +54,12 @@ pub fn Board.wins_by_passing(self) -> Bool { @phase is :after_pass and @lead(@tu
 
 // Returns none for a draw, or for a game that's still going.
 pub fn Board.winner(self) -> Potter? {
+  claim if not @is_over() { result is none }
+  claim if @phase is :finished {
+    (result == :person) == (@score(:person) > @score(:computer))
+      and (result == :computer) == (@score(:computer) > @score(:person))
+  }
+
   match @phase {
     :collapsed(_, culprit) => culprit.rival()
     :finished if @lead(:person) > 0 => :person
@@ -186,6 +192,12 @@ pub fn Game.play(edit self, move: Move) {
 
   // Whoever collapses the pot loses.
   claim if succeeds and @board.phase is :collapsed(_, _) { @board.winner() == before.turn.rival() }
+
+  // It takes two passes in a row to finish the pot, and nothing else does.
+  claim if succeeds {
+    (@board.phase is :finished) == (move is :pass and before.phase is :after_pass)
+      and (@board.phase is :after_pass) == (move is :pass and before.phase is :playing)
+  }
 
   // Every game comes to an end.
   claim if succeeds { @board.most_moves_left() < before.most_moves_left() }

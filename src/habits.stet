@@ -7,6 +7,8 @@ import ./view { View }
 const worthwhile_clay = 2
 
 pub fn biggest_safe_cut(view: View) -> Cut? {
+  claim if result is some(cut) { view.is_safe(cut) }
+
   worst = view.worst_case()
   var best: Cut? = none, best_clay = 0
   for top in reverse 0..ring_count {  // On a tie, a lower cut frees less clay for the rival.
@@ -39,6 +41,12 @@ fn most_doubtful_ring(view: View) -> Ring? {
 
 // `view` belongs to the potter whose turn it is.
 pub fn careful_move(view: View) -> Move {
+  claim if not view.board.is_over() and view.is_of(view.board.turn) {
+    view.board.refusal(result) is none
+  }
+
+  claim if result is :cut(cut) { view.is_safe(cut) }
+
   if view.board.wins_by_passing() { return :pass }
 
   safe_cut = biggest_safe_cut(view)

@@ -123,6 +123,8 @@ pub fn Wall.survives(self, cut: Cut, layout: Layout) -> Bool {
 
 // Returns every cut that the wall would survive.
 pub fn Wall.surviving_cuts(self, layout: Layout) -> List<Cut> {
+  claim every cut in result { @survives(cut, layout) }
+
   var cuts = List<Cut>()
   for top in 0..ring_count {
     for bottom in top..min(top + longest_run, ring_count) {

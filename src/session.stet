@@ -110,7 +110,7 @@ fn Session.play_for_person(edit self, move: Move) {
 }
 
 fn Session.play_for_computer(edit self) {
-  proved require @game.board.turn is :computer
+  proved require @game.board.turn is :computer, not @game.board.is_over()
 
   // The computer chooses from its own view and hunches, and learns nothing from its own move.
   claim before computer.choose(view, hunches, skill) {
@@ -120,6 +120,7 @@ fn Session.play_for_computer(edit self) {
   claim identical(@hunches, old @hunches)
 
   move = computer.choose(@game.view(:computer), @hunches, @skill)
+  prove @game.board.refusal(move) is none  // So the panic below can't happen.
   @game.play(move) catch _ { panic("the computer only chooses moves that are allowed") }
   @say(wording.computers_move(move))
 }

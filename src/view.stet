@@ -17,6 +17,12 @@ pub fn View.new(board: Board, potter: Potter, layout: Layout) -> View {
   View { board, found }
 }
 
+pub spec fn View.is_of(self, potter: Potter) -> Bool {
+  every ring in 0..ring_count {
+    (@found[ring] is not none) == @board.has_tapped(potter, ring)
+  }
+}
+
 // An untapped ring may hide any spot that hasn't been found, and that wouldn't have broken it.
 pub fn View.worst_softness(self, ring: Ring) -> Softness {
   if @found[ring] is some(softness) { return softness }
