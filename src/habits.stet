@@ -9,15 +9,59 @@ const worthwhile_clay = 2
 pub fn biggest_safe_cut(view: View) -> Cut? {
   claim if result is some(cut) { view.is_safe(cut) }
 
+  // The condition holds all through a game, as `worst_case_stands` shows.
+  spec is_standing = pot.stands(view.board.wall, view.worst_case())
+  claim every cut: Cut {
+    if is_standing and view.is_safe(cut) {
+      result is some(biggest) and cut.clay() <= biggest.clay()
+    }
+  }
+
   worst = view.worst_case()
   var best: Cut? = none, best_clay = 0
   for top in reverse 0..ring_count {  // On a tie, a lower cut frees less clay for the rival.
+    invariant best_clay == (best?.clay() else 0)
+    invariant every other: Cut {
+      if is_standing and other.top >= top and view.board.wall.survives(other, worst) {
+        other.clay() <= best_clay
+      }
+    }
+
     for bottom in top..min(top + pot.longest_run, ring_count) {
+      invariant best_clay == (best?.clay() else 0)
+      invariant every other: Cut {
+        if is_standing
+            and (other.top > top or (other.top == top and other.bottom < bottom))
+            and view.board.wall.survives(other, worst) {
+          other.clay() <= best_clay
+        }
+      }
+
+      spec earlier = best_clay
       while Thickness.of(best_clay / (bottom - top + 1) + 1) is some(depth) {
+        invariant best_clay == (best?.clay() else 0) and best_clay >= earlier
+
         cut = Cut { top, bottom, depth }
         if not view.board.wall.survives(cut, worst) { break }
         best = cut
         best_clay = cut.clay()
+      }
+
+      prove every other: Cut {
+        if is_standing
+            and other.top == top
+            and other.bottom == bottom
+            and view.board.wall.survives(other, worst) {
+          other.clay() <= best_clay
+        }
+      } by {
+        pot.shallower_cuts_survive(
+          view.board.wall,
+          worst,
+          other,
+          min(best_clay / (bottom - top + 1) + 1, other.depth),
+        )
+        cases bottom - top
       }
     }
   }

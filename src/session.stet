@@ -42,6 +42,8 @@ pub fn Session.answer(edit self, line: Str) {
 
   claim if @gamble is some(cut) { Session.consider(cut: cut) called and wording.warning called }
 
+  claim before wording.hint(cut) { cut == habits.biggest_safe_cut((old @game).view(:person)) }
+
   gamble = @gamble.take()
   command = commands.parse(line) catch mistake {
     @say(mistake.message)

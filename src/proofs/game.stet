@@ -36,6 +36,11 @@ pub proof fn truth_is_possible(game: Game, potter: Potter) {
   claim game.view(potter).is_possible(game.layout)
 }
 
+pub proof fn worst_case_stands(game: Game, potter: Potter) {
+  require not game.board.is_over()
+  claim stands(game.board.wall, game.view(potter).worst_case())
+}
+
 // The `safe` column has the deepest cut that the game would make without asking.
 pub proof fn safe_depth_is_exact(game: Game, potter: Potter, cut: Cut) {
   require not game.board.is_over(), cut.top == cut.bottom

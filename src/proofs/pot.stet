@@ -52,3 +52,15 @@ pub proof fn spare_layers_can_go(wall: Wall, layout: Layout, cut: Cut) {
     }
   }
 }
+
+pub proof fn shallower_cuts_survive(wall: Wall, layout: Layout, cut: Cut, depth: Thickness) {
+  require stands(wall, layout), wall.survives(cut, layout), depth <= cut.depth
+  claim wall.survives(Cut { ..cut, depth }, layout)
+
+  if wall.trimmed(cut) is some(deep) and wall.trimmed(Cut { ..cut, depth }) is some(shallow) {
+    prove every ring in 0..ring_count { not is_overloaded(shallow, layout, ring) } by {
+      prove not is_overloaded(deep, layout, ring) and not is_overloaded(wall, layout, ring)
+      cases ring
+    }
+  }
+}
