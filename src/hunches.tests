@@ -1,3 +1,4 @@
+import ./game { Game }
 import ./samples { LayoutNumber, Step, cut_move, game_after, game_in_progress }
 
 // Returns the computer's estimate, in percent, that the ring is soft. The person moves first.
@@ -44,4 +45,14 @@ test "no play rules out the truth" (number: LayoutNumber, steps: List<Step>) {
   for step in steps { hunches.watch(game.board, step.move()) }
   guesses = hunches.guesses(game.view(game.board.turn.rival()))
   expect guesses.any(guess => guess.layout == pot.all_layouts[number] and guess.chance > 0.0)
+}
+
+// Each move shrinks the weights, and if they all reached 0, the chances would be 0 / 0.
+test "the chances still add up after as many timid moves as a game has room for" {
+  stoutest = pot.Wall { rings: [7, 8, 9, 11, 13, 16, 19, 23] }
+  game = Game(stoutest, samples.sample_layout, :person)
+  var hunches = Hunches()
+  for _ in 0..stoutest.clay() + 2 * pot.ring_count { hunches.watch(game.board, :pass) }
+  total = hunches.guesses(game.view(:computer)).sum(guess => guess.chance)
+  expect (total - 1.0).abs() < 1e-9
 }

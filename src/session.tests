@@ -51,6 +51,11 @@ test "a hint names the biggest safe cut" {
     == ["Your biggest safe ribbon is 6, by: cut 4-6 2"]
 }
 
+test "a hint says so if no cut is safe" {
+  game = Game(pot.Wall { rings: [1, 1, 4, 2, 6, 3, 6, 5] }, samples.sample_layout, :person)
+  expect reply(["hint"], game) == ["No cut is sure to be safe. Tap, pass or take a chance."]
+}
+
 test "a risky cut gets the same odds whether or not it would break the pot" {
   expect reply([each("cut 4 2", "cut 5 2")], game_after([]))
     == ["The wall trembles: 1 chance in 7 of a collapse. Cut anyway? (y/n)"]
@@ -64,6 +69,46 @@ test "a risky cut is made only if the very next line says yes" {
   expect reply(["cut 5 2", "n"], game_after([])) == ["You lift the tool. Your move?"]
   expect reply(["cut 5 2", each("n", "", "look", "dance"), "y"], game_after([]))
     == [commands.Mistake.unknown.message]
+}
+
+test "any other line after a warning is read as usual" {
+  line = each("hint", "dance", "cut 4 2", "pass", "quit")
+  game = game_after([:tap(1), :pass])
+  expect reply(["cut 5 2", line], game) == reply([line], game)
+}
+
+test "a yes after two warnings makes just the second cut" {
+  expect reply(["cut 4 2", "cut 5 2", "y"], game_after([]))[0]
+    == "You shave 2 layers off ring 5: a ribbon of 2."
+}
+
+test "help, a hint, a look and a warning cost no turn, and tell the computer nothing" {
+  session = session_after([each("help", "hint", "look", "", "cut 5 2")], samples.sample_layout)
+  expect session.game == game_after([]) and session.hunches == Hunches()
+}
+
+test "help prints the rules, and a look or a blank line draws the bowl again" {
+  game = game_after([cut_move(0, 0, 1), :pass])
+  expect reply(["help"], game) == [wording.help]
+
+  lines = reply([each("look", "")], game)
+  expect lines[1..10] == profile.in_play(game.view(:person))
+  expect lines[10..]
+    == ["Clay: you 1 + computer 0 + bowl 82 = 83.", "Your move? A pass now finishes the bowl."]
+}
+
+test "quitting names no winner, and reveals nothing" {
+  expect reply(["quit"], game_after([cut_move(0, 0, 1), :tap(4)]))
+    == ["You leave the bowl on the wheel. Clay: you 1 + computer 0 + bowl 82 = 83."]
+}
+
+test "the computer loses if it collapses the bowl" {
+  expect reply([], game_after([cut_move(4, 4, 2)], first: :computer)).last()
+    == "The computer collapsed the bowl, so you win!"
+}
+
+test "I'm told where the computer tapped, and no more" {
+  expect reply(["tap 5"], game_after([]))[1..3] == ["The computer taps ring 3, and listens.", ""]
 }
 
 test "moving the spots that nobody tapped changes nothing that's printed" {

@@ -29,3 +29,9 @@ expect_text 'You collapsed the bowl'
 # A huge line and bytes that aren't text are just mistakes.
 { head -c 10000000 /dev/zero; printf '\n\377\376\ntap 1\n'; } | "$PROGRAM" --pot 1 > out
 expect_text 'You tap ring 1'
+
+# A folder can't be read as input.
+code=0
+"$PROGRAM" --pot 1 < . > /dev/null 2> out || code=$?
+[ "$code" = 2 ] || { echo "expected exit code 2, but got $code"; exit 1; }
+expect_text '^ribbon: '
