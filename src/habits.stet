@@ -20,15 +20,8 @@ pub fn biggest_safe_cut(view: View) -> Cut? {
   worst = view.worst_case()
   var best: Cut? = none, best_clay = 0
   for top in reverse 0..ring_count {  // On a tie, a lower cut frees less clay for the rival.
-    invariant best_clay == (best?.clay() else 0)
-    invariant every other: Cut {
-      if is_standing and other.top >= top and view.board.wall.survives(other, worst) {
-        other.clay() <= best_clay
-      }
-    }
-
     for bottom in top..min(top + pot.longest_run, ring_count) {
-      invariant best_clay == (best?.clay() else 0)
+      // No safe cut beats the best, in any run of rings that has been tried.
       invariant every other: Cut {
         if is_standing
             and (other.top > top or (other.top == top and other.bottom < bottom))
@@ -47,6 +40,7 @@ pub fn biggest_safe_cut(view: View) -> Cut? {
         best_clay = cut.clay()
       }
 
+      // If a deeper cut in this run were safe, the one that ended the search would be too.
       prove every other: Cut {
         if is_standing
             and other.top == top
@@ -61,7 +55,6 @@ pub fn biggest_safe_cut(view: View) -> Cut? {
           other,
           min(best_clay / (bottom - top + 1) + 1, other.depth),
         )
-        cases bottom - top
       }
     }
   }

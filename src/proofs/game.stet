@@ -47,7 +47,6 @@ pub proof fn safe_depth_is_exact(game: Game, potter: Potter, cut: Cut) {
   claim game.view(potter).is_safe(cut) == (cut.depth <= game.view(potter).safe_depth(cut.top))
 
   spec worst = game.view(potter).worst_case()
-  prove every ring in 0..ring_count { worst[ring] <= game.board.limits[ring] }
   pot.spare_layers_can_go(game.board.wall, worst, cut)
 }
 
@@ -64,7 +63,6 @@ pub proof fn worst_softness_is_exact(game: Game, potter: Potter, ring: Ring) {
     seen.is_possible(layout) and layout[ring] == seen.worst_softness(ring)
   }
 
-  truth_is_possible(game, potter)
   prove seen.is_possible(seen.at_its_worst(game.layout, ring))
 }
 
@@ -76,7 +74,6 @@ pub proof fn unsafe_cuts_could_collapse(game: Game, potter: Potter, cut: Cut, tr
 
   claim any layout: Layout { seen.is_possible(layout) and not stands(trimmed, layout) }
 
-  truth_is_possible(game, potter)
   if trimmed.failing_ring(seen.worst_case()) is some(ring) {
     prove pot.is_overloaded(trimmed, seen.at_its_worst(game.layout, ring), ring)
   }

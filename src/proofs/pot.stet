@@ -23,11 +23,7 @@ proof fn placed_is_listed(two: Ring, three: Ring, four: Ring) {
   spec at = 30 * (two - 1)
     + 5 * (three - 1 - Int(two < three))
     + (four - 1 - Int(two < four) - Int(three < four))
-  prove all_layouts[at] == placed(two, three, four) by {
-    cases two
-    cases three
-    cases four
-  }
+  prove all_layouts[at] == placed(two, three, four)
 }
 
 fn placed(two: Ring, three: Ring, four: Ring) -> Layout {
