@@ -44,6 +44,9 @@ pub fn Session.answer(edit self, line: Str) {
 
   claim before wording.hint(cut) { cut == habits.biggest_safe_cut((old @game).view(:person)) }
 
+  // Only a line that spends the turn changes the game, or what the computer believes.
+  claim if Session.go_on never called { @game == old @game and identical(@hunches, old @hunches) }
+
   gamble = @gamble.take()
   command = commands.parse(line) catch mistake {
     @say(mistake.message)
