@@ -42,10 +42,11 @@ pub fn Session.answer(edit self, line: Str) {
 
   claim if @gamble is some(cut) { Session.consider(cut: cut) called and wording.warning called }
 
-  claim before wording.hint(cut) { cut == habits.biggest_safe_cut((old @game).view(:person)) }
-
-  // Only a line that spends the turn changes the game, or what the computer believes.
+  // A line that doesn't spend the turn changes nothing, and gives nothing away.
   claim if Session.go_on never called { @game == old @game and identical(@hunches, old @hunches) }
+  claim if Session.go_on never called {
+    @output == old @output + free_reply((old @game).view(:person), old @gamble, line)
+  }
 
   gamble = @gamble.take()
   command = commands.parse(line) catch mistake {
@@ -61,14 +62,14 @@ pub fn Session.answer(edit self, line: Str) {
     :help => @say(wording.help)
     :quit => @quit()
     :yes if gamble is some(cut) => @play_for_person(:cut(cut))
-    :no if gamble is not none => @say("You lift the tool. {wording.prompt(@game.board)}")
+    :no if gamble is not none => @say(wording.second_thoughts(@game.board))
     :yes | :no => @say(commands.Mistake.unknown.message)
   }
 }
 
 pub fn Session.quit(edit self) {
   @has_quit = true
-  @say("You leave the bowl on the wheel. {wording.scores(@game.board)}")
+  @say(wording.farewell(@game.board))
 }
 
 fn Session.say(edit self, line: Str) { @output.push(line) }
@@ -80,8 +81,15 @@ spec fn is_risky(view: View, cut: Cut) -> Bool {
 // Asks before a cut that could lose the game, so that a slip of the finger can't.
 fn Session.consider(edit self, cut: Cut) {
   // The cut is judged, and its odds are given, by what the person knows.
-  claim (wording.warning called) == is_risky((old @game).view(:person), cut)
-  claim before wording.warning(risk) { risk == (old @game).view(:person).risk(cut) }
+  spec known = (old @game).view(:person)
+  claim (Session.play_for_person never called) == is_risky(known, cut)
+  claim if is_risky(known, cut) {
+    @game == old @game
+      and @gamble == cut
+      and @output == old @output + [wording.warning(known.risk(cut))]
+  } else {
+    @gamble == old @gamble
+  }
 
   view = @game.view(:person)
   if view.board.wall.trimmed(cut) is not none and not view.is_safe(cut) {

@@ -99,6 +99,10 @@ pub fn prompt(board: Board) -> Str {
   if board.phase is :after_pass { "Your move? A pass now finishes the bowl." } else { "Your move?" }
 }
 
+pub fn second_thoughts(board: Board) -> Text { "You lift the tool. {prompt(board)}" }
+
+pub fn farewell(board: Board) -> Text { "You leave the bowl on the wheel. {scores(board)}" }
+
 pub fn collapse(wall: Wall, ring: Ring, softness: Softness) -> Text {
   "Ring {ring + 1} carries {wall.load(ring)}, but holds only {wall.strength(ring, softness)}."
     + " It sags, leans, and folds."

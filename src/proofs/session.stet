@@ -1,22 +1,20 @@
-// This compares two sessions, which may differ in all that the person shouldn't know: the
-// spots that they haven't tapped, what the computer's taps found, and its hunches.
 part of session
 
-spec fn look_alike(a: Session, b: Session) -> Bool {
-  a.game.view(:person) == b.game.view(:person)
-    and a.gamble == b.gamble
-    and a.has_quit == b.has_quit
-    and a.output == b.output
-}
-
-// Nothing can be learned for free, from a hint, a warning, a refusal or any other line that doesn't
-// spend the turn.
-pub fn answers_keep_the_secret(edit a: Session, edit b: Session, line: Str) -> ProofOnly<Bool> {
-  proved require look_alike(a, b)
-  claim if Session.go_on never called { result }
-
-  prove a.game.board == b.game.board
-  a.answer(line)
-  b.answer(line)
-  proof_only(look_alike(a, b))
+// The reply to a line that doesn't spend the turn. Only `answer`'s claim uses this. It's given
+// nothing but the person's view, so no hint, warning or refusal can tell them more than they know.
+spec fn free_reply(view: View, gamble: Cut?, line: Str) -> List<Text> {
+  command = commands.parse(line) catch mistake { return [mistake.message] }
+  match command {
+    :play(:cut(cut)) if is_risky(view, cut) => [wording.warning(view.risk(cut))]
+    :play(move) if view.board.refusal(move) is some(reason) => [wording.refusal(reason)]
+    :look => turn_screen(view)
+    :hint => [wording.hint(habits.biggest_safe_cut(view))]
+    :help => [wording.help]
+    :quit => [wording.farewell(view.board)]
+    :yes if gamble is some(cut) and view.board.refusal(:cut(cut)) is some(reason) => [
+      wording.refusal(reason),
+    ]
+    :no if gamble is not none => [wording.second_thoughts(view.board)]
+    else => [commands.Mistake.unknown.message]
+  }
 }
