@@ -249,6 +249,11 @@ test "the ending has the computer's own guesses, and folds at the highest overlo
     """
 }
 
+test "a collapse is explained by what the ring held without its soft layers" {
+  expect reply(["cut 5 2", "y"], game_after([]))
+    .has("Ring 5 carries 26, but holds only 25. It sags, leans, and folds.")
+}
+
 test "the guesses at the end come from my cuts, even for an apprentice" {
   lines: List<Str> = ["tap 5", "cut 1 1", "cut 8 12", "y"]
   output = session_after(lines, samples.sample_layout, :apprentice).output
