@@ -190,6 +190,9 @@ pub fn Game.play(edit self, move: Move) {
     }
   }
 
+  // What has been ruled out stays ruled out.
+  claim every ring in 0..ring_count { @board.limits[ring] <= before.limits[ring] }
+
   // Whoever collapses the pot loses.
   claim if succeeds and @board.phase is :collapsed(_, _) { @board.winner() == before.turn.rival() }
 
