@@ -14,6 +14,8 @@
 4. The computer knows only the soft spots that it has tapped, and so do I.
 5. A new pot stands, and a cut that the game calls safe never brings it down.
 6. Every game comes to an end.
+7. The drawing, the hint and the odds say just what follows from my own taps and from the loads that
+   the pot has held.
 
 ## Other rules that a player would notice
 - A cut has to leave at least 1 layer in each ring, and a potter can tap each ring only once. A line
@@ -25,6 +27,7 @@
   untapped ring, and as `?` if it's soft in only some. A ring has a `+` just when it has a `?`.
 - If several rings are overloaded, the profile marks them all with X, and the bowl folds at the highest.
 - The computer's play has no randomness, so the same pot and the same moves give the same game.
+- The computer may spend a turn tapping a ring whose softness it could have worked out.
 - With `--easy` the computer still shows its guesses at the end, but doesn't play by them.
 - A blank line draws the bowl again. `quit` and the end of the input leave with no winner, and
   don't reveal the soft spots.

@@ -27,19 +27,40 @@ The computer watches what you cut after you tap, and what you leave. Shy away fr
 know is firm, and it may believe that the ring is soft.
 
 ## What's proved
+**The rules**
 - The two scores and the clay in the bowl always add up to the starting amount.
 - A cut takes just the layers that it names, and its potter scores them all. A refused move leaves
-  the game as it was.
+  the game as it was, and so does any other line that costs no turn.
 - The bowl collapses exactly when a ring carries more than its strength allows, and whoever made
-  that cut loses.
-- The computer is handed its own view of the game, which has the softness of just the rings that it
-  has tapped. While the bowl stands, moving the other spots would change nothing in that view.
-- A new bowl stands wherever its soft spots are, and a cut that's judged safe never collapses it.
-- No game has an endless run of moves.
+  that cut loses. Otherwise two passes in a row finish it, and the most clay wins.
+- A new bowl stands wherever its soft spots are, and no game has an endless run of moves.
+
+**Who knows what**
+- A potter's view has the softness of just the rings that they have tapped. While the bowl stands,
+  moving the other spots would change nothing in that view.
+- The computer's moves, and its guesses at the end, are worked out from its own view and hunches.
+  The hunches are given each of your moves, with only what both potters see.
+- The bowl that's drawn for your turn comes from your view alone. So does the reply to any line that
+  costs no turn, such as a hint, a warning, a refusal or `quit`.
+
+**The advice**
+- The real layout of the soft spots always counts as possible. Another is ruled out just when one of
+  your own taps contradicts it, or the bowl has held a load that it couldn't have.
+- A cut is judged safe exactly when it can be made and the bowl would stand in every possible
+  layout. Any other cut is refused, or made only by a yes on the line after its warning.
+- The odds count the possible layouts, and those in which the cut would collapse the bowl.
+- The hint is a safe cut, and no safe cut is bigger.
+- Each ring's deepest safe cut, and the least and the most that it could be soft, are exact. These
+  are the numbers behind `safe`, `~`, `?` and `+`.
+- The computer only chooses moves that are allowed, and with `--easy` only safe cuts.
+
+The proofs stop at the numbers and the moves: they don't cover how those are read or written out.
+Nor do they rule out a crash.
 
 ## What's only tested
-- That you're asked before each cut that isn't judged safe, and that the odds, the hint and the
-  `safe` column are right.
-- That neither the computer's hunches nor the printed lines give away an untapped spot.
-- Reading commands, the drawings, finishing by two passes, and who wins on points.
-- How well the computer guesses and plays. That its move is allowed is also checked on every turn.
+- Reading commands and options, the exit codes, the wording and the drawings. Generated games check
+  each `~`, `?`, `+`, column of numbers and warning against a plain model of what you can work out.
+- That the lines which announce each move give away no more than they should, and that the computer
+  makes and announces the move that it chose.
+- That the odds are fair: each layout is counted once, and is thrown about as often as any other.
+- How the computer's hunches change, and how well it guesses and plays.
