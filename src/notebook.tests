@@ -2,7 +2,6 @@
 // lie, and crosses out those that a tap or a standing pot contradicts.
 //
 // It's written from the rules alone and calls none of the program's code, so keep it that way.
-import arrays
 import ./pot { Cut, Wall }
 
 type PerRing = [Int; 8]
@@ -23,7 +22,9 @@ pub fn Notebook.new(thrown: Wall) -> Notebook {
     }
   }
 
-  standing(arrays.map(thrown.rings, thickness => Int(thickness)), layouts)
+  var rings: PerRing = [0; 8]
+  for ring in 0..8 { rings[ring] = thrown.rings[ring] }
+  standing(rings, layouts)
 }
 
 fn standing(rings: PerRing, layouts: [PerRing]) -> Notebook {
