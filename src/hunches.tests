@@ -39,10 +39,16 @@ test "the computer's own tap outweighs any hunch" {
   expect suspicion([:pass, :tap(4)], 4) == 100.0
 }
 
+// No potter has more moves than this, since each round but the last uses up a layer or a tap.
+fn room_for_moves(thrown: pot.Wall) -> Size { thrown.clay() + 2 * pot.ring_count }
+
 test "no play rules out the truth" (number: LayoutNumber, steps: List<Step>) {
   game = game_in_progress(number, steps)
   var hunches = Hunches()
-  for step in steps { hunches.watch(game.board, step.move()) }
+  for step in steps.first_items(room_for_moves(game.board.thrown)) {
+    hunches.watch(game.board, step.move())
+  }
+
   guesses = hunches.guesses(game.view(game.board.turn.rival()))
   expect guesses.any(guess => guess.layout == pot.all_layouts[number] and guess.chance > 0.0)
 }
@@ -52,7 +58,7 @@ test "the chances still add up after as many timid moves as a game has room for"
   stoutest = pot.Wall { rings: [7, 8, 9, 11, 13, 16, 19, 23] }
   game = Game(stoutest, samples.sample_layout, :person)
   var hunches = Hunches()
-  for _ in 0..stoutest.clay() + 2 * pot.ring_count { hunches.watch(game.board, :pass) }
+  for _ in 0..room_for_moves(stoutest) { hunches.watch(game.board, :pass) }
   total = hunches.guesses(game.view(:computer)).sum(guess => guess.chance)
   expect (total - 1.0).abs() < 1e-9
 }
