@@ -57,3 +57,12 @@ test "a spot that only one ring can have is drawn as soft, with no +" with scena
     expect lines[6] == "That cut is sure to collapse the bowl. Cut anyway? (y/n)"
   })
 }
+
+test "the hint doesn't invite a cut once every cut is fatal" with scenarios {
+  with_program(() => {
+    input = "cut 1 4\ncut 7-8 2\ncut 4 1\ntap 2\ncut 6-8 1\ncut 2 1\ncut 5 1\ncut 7-8 1\n"
+      + "tap 4\ncut 5 3\ncut 7 1\nhint\n"
+    lines = run_command("--pot 38 --easy", input: input).stdout.lines().last_items(2)
+    expect lines[0] == "The bowl can't spare another layer, so it's time to pass."
+  })
+}
