@@ -48,6 +48,38 @@ pub fn Notebook.hear(edit self, ring: Int, softness: Int) {
 
 pub fn Notebook.is_safe(self, cut: Cut) -> Bool { @after(cut).layouts.size == @layouts.size }
 
+// Returns each cut that the pot would survive in at least one of the layouts.
+fn Notebook.hopeful_cuts(self) -> List<Cut> {
+  var cuts = List<Cut>()
+  for top in 0..8 {
+    for bottom in top..min(top + 3, 8) {
+      for depth in 1..@rings[top] {
+        cut = Cut { top, bottom, depth }
+        if not @after(cut).layouts.is_empty() { cuts.push(cut) }
+      }
+    }
+  }
+
+  cuts
+}
+
+// Checks that a hint names a biggest safe cut, or else offers just the moves that could help.
+pub fn Notebook.expect_hint(self, hint: Str) {
+  hopeful = @hopeful_cuts()
+  safe = hopeful.filter(cut => @is_safe(cut))
+  if safe.map(cut => (cut.bottom - cut.top + 1) * cut.depth).max() is some(most) {
+    expect safe.any(cut => {
+      run = if cut.top == cut.bottom { "{cut.top + 1}" } else { "{cut.top + 1}-{cut.bottom + 1}" }
+      (cut.bottom - cut.top + 1) * cut.depth == most
+        and hint == "Your biggest safe ribbon is {most}, by: cut {run} {cut.depth}"
+    })
+  } else {
+    expect hint.contains("pass")
+    expect hint.contains("take a chance") == not hopeful.is_empty()
+    expect hint.contains("Tap") == (not hopeful.is_empty() and @layouts.size > 1)
+  }
+}
+
 // Returns what the profile should say of a ring, in the words of the legend and the help: its
 // layers from the inside out, and then its thick, load, holds and safe columns.
 fn Notebook.ring_report(self, ring: Int) -> List<Text> {

@@ -194,6 +194,27 @@ test "each drawing and warning follows from my taps and the cuts that were annou
   }
 }
 
+// Both potters take every safe cut before they tap, which leads to each kind of hint.
+test "each hint follows from my taps and from the loads that stood" (
+  number: LayoutNumber,
+  first: Potter,
+) {
+  set_time_limit(120s)
+  layout = pot.all_layouts[number]
+  var game = game_after([], layout, first), notebook = Notebook(samples.sample_wall)
+  while not game.board.is_over() {
+    view = game.view(game.board.turn)
+    is_my_turn = game.board.turn is :person
+    if is_my_turn { notebook.expect_hint(reply(["hint"], game)[0]) }
+
+    safe_cut = habits.biggest_safe_cut(view)
+    move: Move = if safe_cut is some(cut) { :cut(cut) } else { habits.careful_move(view) }
+    game.play(move)
+    if move is :cut(cut) { notebook = notebook.after(cut) }
+    if move is :tap(ring) and is_my_turn { notebook.hear(ring, layout[ring]) }
+  }
+}
+
 test "the computer watches the person's cuts" {
   session = session_after(["tap 5", "cut 1 1"], samples.sample_layout)
   view = game_after([]).view(:computer)
