@@ -25,6 +25,8 @@
   a yes on the very next line makes the cut. Any other line drops it, and is then read as usual.
 - A layer is drawn as `~` if it's soft in every layout that the player can't rule out, even in an
   untapped ring, and as `?` if it's soft in only some. A ring has a `+` just when it has a `?`.
+- With no safe cut, the hint offers a tap or a gamble only if some cut could stand. Otherwise it
+  says to pass.
 - If several rings are overloaded, the profile marks them all with X, and the bowl folds at the highest.
 - The computer's play has no randomness, so the same pot and the same moves give the same game.
 - The computer may spend a turn tapping a ring whose softness it could have worked out.

@@ -4,7 +4,6 @@ part proofs/session
 import ./commands
 import ./computer { Skill }
 import ./game { Game, Move }
-import ./habits
 import ./hunches { Hunches }
 import ./pot { Cut, Layout }
 import ./profile
@@ -58,7 +57,7 @@ pub fn Session.answer(edit self, line: Str) {
     :play(:cut(cut)) => @consider(cut)
     :play(move) => @play_for_person(move)
     :look => @show_pot()
-    :hint => @say(wording.hint(habits.biggest_safe_cut(@game.view(:person))))
+    :hint => @say(wording.hint(@game.view(:person)))
     :help => @say(wording.help)
     :quit => @quit()
     :yes if gamble is some(cut) => @play_for_person(:cut(cut))

@@ -1,4 +1,5 @@
 import ./game { Potter }
+import ./habits
 import ./notebook { Notebook }
 import ./samples { LayoutNumber, Step, cut_move, game_after }
 import ./view { Risk }
@@ -52,8 +53,13 @@ test "a hint names the biggest safe cut" {
 }
 
 test "a hint says so if no cut is safe" {
-  game = Game(pot.Wall { rings: [1, 1, 4, 2, 6, 3, 6, 5] }, samples.sample_layout, :person)
+  game = Game(pot.Wall { rings: [1, 1, 4, 2, 6, 3, 6, 7] }, samples.sample_layout, :person)
   expect reply(["hint"], game) == ["No cut is sure to be safe. Tap, pass or take a chance."]
+}
+
+test "a hint says so if every cut is fatal" {
+  game = Game(pot.Wall { rings: [1, 1, 4, 2, 6, 3, 6, 5] }, samples.sample_layout, :person)
+  expect reply(["hint"], game) == ["The bowl can't spare another layer, so it's time to pass."]
 }
 
 test "a risky cut gets the same odds whether or not it would break the pot" {

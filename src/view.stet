@@ -89,6 +89,11 @@ pub fn View.least_softness(self, ring: Ring) -> Softness {
   firmest[ring]
 }
 
+// Whether any cut has a chance. If one has, so has a single layer off its top ring.
+pub fn View.may_spare_a_layer(self) -> Bool {
+  any ring in 0..ring_count { @board.wall.spare(ring) > @least_softness(ring) }
+}
+
 // Of the `possible` ways that the soft spots could lie, `fatal` make the cut collapse the pot.
 pub data Risk { fatal: Size, possible: Size }
 

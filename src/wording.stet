@@ -1,6 +1,7 @@
 // The sentences that the player reads.
 import ./commands
 import ./game { Board, Move, Refusal }
+import ./habits
 import ./pot { Cut, Ring, Softness, Wall }
 import ./profile
 import ./view { Risk, View }
@@ -75,9 +76,14 @@ pub fn computers_move(move: Move) -> Text {
   }
 }
 
-pub fn hint(biggest_safe: Cut?) -> Text {
-  cut = biggest_safe else return "No cut is sure to be safe. Tap, pass or take a chance."
-  "Your biggest safe ribbon is {cut.clay()}, by: {commands.spell(cut)}"
+pub fn hint(view: View) -> Text {
+  if habits.biggest_safe_cut(view) is some(cut) {
+    "Your biggest safe ribbon is {cut.clay()}, by: {commands.spell(cut)}"
+  } else if view.may_spare_a_layer() {
+    "No cut is sure to be safe. Tap, pass or take a chance."
+  } else {
+    "The bowl can't spare another layer, so it's time to pass."
+  }
 }
 
 pub fn warning(risk: Risk) -> Text {

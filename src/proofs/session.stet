@@ -8,7 +8,7 @@ spec fn free_reply(view: View, gamble: Cut?, line: Str) -> List<Text> {
     :play(:cut(cut)) if is_risky(view, cut) => [wording.warning(view.risk(cut))]
     :play(move) if view.board.refusal(move) is some(reason) => [wording.refusal(reason)]
     :look => turn_screen(view)
-    :hint => [wording.hint(habits.biggest_safe_cut(view))]
+    :hint => [wording.hint(view)]
     :help => [wording.help]
     :quit => [wording.farewell(view.board)]
     :yes if gamble is some(cut) and view.board.refusal(:cut(cut)) is some(reason) => [
