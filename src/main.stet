@@ -3,6 +3,7 @@ import cli
 import io
 import random
 import ./computer
+import ./game
 import ./hunches
 import ./session { Session }
 import ./wheel
@@ -10,6 +11,9 @@ import ./wheel
 // Nothing gets around the claims on how the computer learns and chooses.
 claim never uses hunches.Hunches.watch except [Session.play_for_person]
 claim never uses computer.choose except [Session.play_for_computer]
+
+// Nor does anything else make a move, or try one out on the real pot.
+claim never uses game.Game.play except [Session.play_for_person, Session.play_for_computer]
 
 // A new pot's number is short enough to type again.
 const fresh_pots = 1_000_000

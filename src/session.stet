@@ -3,12 +3,14 @@ part proofs/session
 
 import ./commands
 import ./computer { Skill }
-import ./game { Game, Move }
+import ./game { Board, Game, Move }
 import ./hunches { Hunches }
 import ./pot { Cut, Layout }
 import ./profile
 import ./view { View }
 import ./wording
+
+const opening: List<Text> = [wording.welcome, "", profile.legend]
 
 pub type Session {
   game: Game,
@@ -20,8 +22,10 @@ pub type Session {
 }
 
 pub fn Session.new(game: Game, skill: Skill = :master) -> Session {
-  var session = Session { game, skill, hunches: Hunches() }
-  session.output.extend([wording.welcome, "", profile.legend])
+  claim result.has_gone_on_from(game, Hunches(), skill, opening)
+  claim result.is_over() or result.awaits_person()
+
+  var session = Session { game, skill, hunches: Hunches(), output: opening }
   session.go_on()
   session
 }
@@ -32,6 +36,19 @@ pub fn Session.is_over(self) -> Bool { @has_quit or @game.board.is_over() }
 pub fn Session.take_output(edit self) -> List<Text> { replace(edit @output, []) }
 
 pub fn Session.answer(edit self, line: Str) {
+  proved require @awaits_person()
+  claim @is_over() or @awaits_person()
+
+  // A line that spends the turn makes the move that was typed, and then the computer's own.
+  claim if Session.go_on called {
+    typed_move(line, old @gamble) is some(move) and @is_round_after(old self, move)
+  }
+
+  // A move that's allowed is made, unless it's a cut that now waits for a yes.
+  claim if typed_move(line, old @gamble) is some(move) and (old @game.board).refusal(move) is none {
+    Session.go_on called or (move is :cut(cut) and @gamble == cut)
+  }
+
   // A cut that could collapse the bowl is made only by a yes, on the line after its warning.
   claim before Session.play_for_person(_, move) {
     if move is :cut(cut) and is_risky((old @game).view(:person), cut) {
@@ -79,6 +96,10 @@ spec fn is_risky(view: View, cut: Cut) -> Bool {
 
 // Asks before a cut that could lose the game, so that a slip of the finger can't.
 fn Session.consider(edit self, cut: Cut) {
+  proved require @awaits_person()
+  claim @is_over() or @awaits_person()
+  claim if Session.go_on called { @is_round_after(old self, :cut(cut)) }
+
   // The cut is judged, and its odds are given, by what the person knows.
   spec known = (old @game).view(:person)
   claim (Session.play_for_person never called) == is_risky(known, cut)
@@ -100,6 +121,10 @@ fn Session.consider(edit self, cut: Cut) {
 }
 
 fn Session.play_for_person(edit self, move: Move) {
+  proved require @awaits_person()
+  claim @is_over() or @awaits_person()
+  claim if Session.go_on called { @is_round_after(old self, move) }
+
   // A refused move costs no turn, and its reason comes from the board alone.
   claim (Session.go_on called) == ((old @game.board).refusal(move) is none)
   claim if (old @game.board).refusal(move) is some(reason) {
@@ -131,6 +156,11 @@ fn Session.play_for_computer(edit self) {
 
   claim identical(@hunches, old @hunches)
 
+  // It makes the move that it chose, and the announcement is of that move alone.
+  spec chosen = computer.choose((old @game).view(:computer), old @hunches, old @skill)
+  claim @game == played(old @game, chosen)
+  claim @output == old @output + [wording.computers_move(chosen)]
+
   move = computer.choose(@game.view(:computer), @hunches, @skill)
   prove @game.board.refusal(move) is none  // So the panic below can't happen.
   @game.play(move) catch _ { panic("the computer only chooses moves that are allowed") }
@@ -139,7 +169,9 @@ fn Session.play_for_computer(edit self) {
 
 // Carries on until it's the person's turn or the game is over.
 fn Session.go_on(edit self) {
-  claim @game.board.turn is :person or @is_over()
+  proved require not @has_quit
+  claim @is_over() or @awaits_person()
+  claim @has_gone_on_from(old @game, old @hunches, old @skill, old @output)
 
   if @game.board.turn is :computer and not @is_over() { @play_for_computer() }
   if @game.revealed() is some(layout) { @show_ending(layout) } else { @show_pot() }
