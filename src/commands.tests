@@ -9,6 +9,17 @@ test "moves are read in any case and spacing" {
   expect parse("") == :look
 }
 
+test "each command is read in full and for short" {
+  expect parse(each("tap 8", "t 8")) == :play(:tap(7))
+  expect parse(each("pass", "p")) == :play(:pass)
+  expect parse(each("look", "l")) == :look
+  expect parse("hint") == :hint
+  expect parse(each("help", "?")) == :help
+  expect parse(each("quit", "q")) == :quit
+  expect parse(each("yes", "y")) == :yes
+  expect parse(each("no", "n")) == :no
+}
+
 test "each mistake is named" {
   expect parse(each("dance", "pass 2", "çut 1 1")) fails :unknown
   expect parse(each("cut", "cut 2", "cut 2 4 1")) fails :bad_cut

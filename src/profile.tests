@@ -58,6 +58,31 @@ test "the last profile shows the soft spots, and the ring that failed" {
     """
 }
 
+test "a ring that carries exactly what it holds isn't marked as failed" {
+  board = game_after([cut_move(2, 2, 2), :pass, :pass]).board
+  expect revealed(board, samples.sample_layout, _ => 0.5)[3]
+    == " 3    ..##~~~                          ~~~##..        5    10    10     3   50%"
+}
+
+test "the last profile has an X in just those rings that carry more than they hold" (
+  number: LayoutNumber,
+  steps: List<Step>,
+) {
+  layout = pot.all_layouts[number]
+  var game = game_after([], layout)
+  for step in steps {
+    game.play(step.move()) catch _ {}
+  }
+
+  rings = game.board.wall.rings
+  for ring, line in revealed(game.board, layout, _ => 0.5)[1..] {
+    load = rings[..ring].sum()
+    holds = 5 * max(rings[ring] - layout[ring], 0)
+    expect line.count("X") == if load > holds { 2 * rings[ring] } else { 0 }
+    expect line[49..].words().list()[..3].join(" ") == "{rings[ring]} {load} {holds}"
+  }
+}
+
 test "a wreck has all of the pot's clay" {
   board = game_after([cut_move(0, 2, 1)]).board
   broken = each(1..ring_count)

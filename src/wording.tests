@@ -1,0 +1,27 @@
+import ./samples { cut_move, game_after }
+
+test "the odds are given in their lowest terms" {
+  expect warning(Risk { fatal: 90, possible: 210 })
+    == "The wall trembles: 3 chances in 7 of a collapse. Cut anyway? (y/n)"
+  expect warning(Risk { fatal: 209, possible: 210 })
+    == "The wall trembles: 209 chances in 210 of a collapse. Cut anyway? (y/n)"
+}
+
+test "a win on points is by the difference between the scores" {
+  moves: List<Move> = [cut_move(0, 2, 1), cut_move(0, 0, 1), :pass, :pass]
+  expect verdict(game_after(moves).board) == "The bowl goes to the kiln. You win by 2!"
+  expect verdict(game_after(moves, first: :computer).board)
+    == "The bowl goes to the kiln. The computer wins by 2."
+}
+
+test "each kind of move is announced with its potter" {
+  expect computers_move(cut_move(1, 3, 2))
+    == "The computer shaves 2 layers off rings 2-4: a ribbon of 6."
+  expect computers_move(:pass) == "The computer passes."
+  expect your_move(:pass, game_after([:pass]).view(:person)) == "You pass."
+}
+
+test "a refusal gives its own reason" {
+  expect refusal(:already_tapped) == "You've already tapped that ring."
+  expect refusal(:cuts_through) == "That would go right through the wall. Leave at least 1 layer."
+}
