@@ -18,7 +18,8 @@ pub type Skill = apprentice | master
 
 // `view` belongs to the potter whose turn it is.
 pub fn choose(view: View, hunches: Hunches, skill: Skill = :master) -> Move uses nothing {
-  proved require not view.board.is_over(), view.is_of(view.board.turn)
+  proved require view.board.is_in_play(), view.is_of(view.board.turn)
+  claim terminates
   claim view.board.refusal(result) is none
   claim if skill is :apprentice and result is :cut(cut) { view.is_safe(cut) }
 
@@ -54,6 +55,9 @@ fn candidates(view: View) -> List<Move> {
 
 // Returns none as soon as the move is sure to be no better than `to_beat`.
 fn expected_regret(board: Board, move: Move, guesses: [Guess], to_beat: F64) -> F64? {
+  proved require board.is_in_play(), board.refusal(move) is none
+  proved require every guess in guesses { board.could_hide(guess.layout) }
+
   var total = 0.0
   for guess in guesses {
     total += guess.chance * rehearse(board, guess.layout, move)
@@ -65,8 +69,13 @@ fn expected_regret(board: Board, move: Move, guesses: [Guess], to_beat: F64) -> 
 
 // Plays an imagined game to its end, and returns the regret of the potter who moves first.
 fn rehearse(board: Board, layout: Layout, first_move: Move) -> F64 {
+  proved require board.is_in_play(), board.could_hide(layout), board.refusal(first_move) is none
+
   var game = Game.suppose(board, layout), move = first_move, drift = 0.0
   loop {
+    invariant game.board.refusal(move) is none
+    decreases game.board.most_moves_left()
+
     game.play(move) catch _ { panic("a rehearsed move is always allowed") }
     drift += drift_per_move
     if game.board.is_over() { return regret(game.board, board.turn, drift) }

@@ -34,6 +34,7 @@ pub data Board {
 
 // A ring that stands can't have more soft layers than spare ones.
 fn tightened(limits: Layout, standing: Wall) -> Layout {
+  proved require every ring in 0..ring_count { standing.spare(ring) >= 0 }
   claim every ring in 0..ring_count { result[ring] == min(limits[ring], standing.spare(ring)) }
 
   var tighter = limits
@@ -79,9 +80,22 @@ pub spec fn Board.refusal(self, move: Move) -> Refusal? {
   }
 }
 
+// What's true of the board of every game that's still going.
+pub spec fn Board.is_in_play(self) -> Bool {
+  not @is_over()
+    and @score(:person) + @score(:computer) + @wall.clay() == @thrown.clay()
+    and @limits[0] == 0
+    and every ring in 0..ring_count { @limits[ring] <= @wall.spare(ring) }
+}
+
+// Whether the soft spots could lie like this, for all that the board shows.
+pub spec fn Board.could_hide(self, layout: Layout) -> Bool {
+  pot.is_valid_layout(layout) and every ring in 0..ring_count { layout[ring] <= @limits[ring] }
+}
+
 // No game lasts for more moves than this. A cut or a tap uses something up, and only one pass can
 // come before each.
-spec fn Board.most_moves_left(self) -> Int {
+pub spec fn Board.most_moves_left(self) -> Int {
   claim result >= 0
 
   passes = if @phase is :playing { 2 } else if @phase is :after_pass { 1 } else { 0 }
@@ -139,6 +153,7 @@ pub fn Game.suppose(board: Board, layout: Layout) -> Game {
 // This is the only way to learn of a soft spot while the game is on.
 pub fn Game.view(self, potter: Potter) -> View {
   claim result.board == @board
+  claim result.is_consistent() by { prove result.is_possible(@layout) }
   claim every ring in 0..ring_count {
     result.found[ring] == if @board.has_tapped(potter, ring) { some(@layout[ring]) } else { none }
   }

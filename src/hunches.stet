@@ -13,8 +13,9 @@ const gamble_likelihood = 0.15
 // Passing up this much safe clay makes a move a quarter as likely.
 const telling_clay = 4.0
 
-// There's a weight for each of `pot.all_layouts`.
 pub type Hunches { weights: List<F64> }
+  // There's a weight for each of `pot.all_layouts`.
+  claim @weights.size == pot.all_layouts.size
 
 pub data Guess { layout: Layout, chance: F64 }
 
@@ -38,6 +39,12 @@ pub fn Hunches.watch(edit self, board: Board, move: Move) {
 
 // Returns the layouts that the view allows, with chances that add up to 1.
 pub fn Hunches.guesses(self, view: View) -> List<Guess> {
+  claim every guess in result { view.is_possible(guess.layout) }
+
+  prove every layout in pot.all_layouts { pot.is_valid_layout(layout) } by {
+    pot.all_layouts_are_listed(layout)
+  }
+
   var guesses = List<Guess>(), total = 0.0
   for at, layout in pot.all_layouts {
     if not view.allows(layout) { continue }

@@ -1,4 +1,6 @@
 // One More Clay Ribbon. This file reads and prints lines, and is the only one that uses ports.
+must not panic
+
 import cli
 import io
 import random

@@ -43,6 +43,8 @@ fn tap_marks(board: Board, ring: Ring) -> Text {
 
 // Draws the pot as one potter knows it.
 pub fn in_play(view: View) -> List<Text> {
+  proved require view.is_consistent()
+
   wall = view.board.wall
   var lines: List<Text> = [row("", "", columns(["thick", "load", "holds", "safe", "taps"]))]
   for ring in 0..ring_count {

@@ -185,6 +185,8 @@ fn Session.show_pot(edit self) {
 }
 
 fn turn_screen(view: View) -> List<Text> {
+  proved require view.is_consistent()
+
   var lines: List<Text> = [""]
   lines += profile.in_play(view)
   lines.push(wording.scores(view.board))

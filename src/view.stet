@@ -57,6 +57,11 @@ pub spec fn View.is_possible(self, layout: Layout) -> Bool {
   }
 }
 
+// This is true of a potter's real view, but needn't be of one that's only imagined.
+pub spec fn View.is_consistent(self) -> Bool {
+  any layout: Layout { @is_possible(layout) }
+}
+
 pub fn View.allows(self, layout: Layout) -> Bool {
   claim if pot.is_valid_layout(layout) { result == @is_possible(layout) }
 
@@ -78,6 +83,7 @@ fn View.possible_layouts(self) -> List<Layout> {
 
 // The layers that are sure to be soft. An untapped ring has some if a spot fits nowhere else.
 pub fn View.least_softness(self, ring: Ring) -> Softness {
+  proved require @is_consistent()
   claim every layout: Layout {
     if @is_possible(layout) { result <= layout[ring] }
   }
@@ -91,6 +97,8 @@ pub fn View.least_softness(self, ring: Ring) -> Softness {
 
 // Whether any cut has a chance. If one has, so has a single layer off its top ring.
 pub fn View.may_spare_a_layer(self) -> Bool {
+  proved require @is_consistent()
+
   any ring in 0..ring_count { @board.wall.spare(ring) > @least_softness(ring) }
 }
 

@@ -77,6 +77,8 @@ pub fn computers_move(move: Move) -> Text {
 }
 
 pub fn hint(view: View) -> Text {
+  proved require view.is_consistent()
+
   if habits.biggest_safe_cut(view) is some(cut) {
     "Your biggest safe ribbon is {cut.clay()}, by: {commands.spell(cut)}"
   } else if view.may_spare_a_layer() {

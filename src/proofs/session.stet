@@ -3,6 +3,8 @@ part of session
 // The reply to a line that doesn't spend the turn. Only `answer`'s claim uses this. It's given
 // nothing but the person's view, so no hint, warning or refusal can tell them more than they know.
 spec fn free_reply(view: View, gamble: Cut?, line: Str) -> List<Text> {
+  require view.is_consistent()
+
   command = commands.parse(line) catch mistake { return [mistake.message] }
   match command {
     :play(:cut(cut)) if is_risky(view, cut) => [wording.warning(view.risk(cut))]
