@@ -153,7 +153,7 @@ pub fn Game.suppose(board: Board, layout: Layout) -> Game {
 // This is the only way to learn of a soft spot while the game is on.
 pub fn Game.view(self, potter: Potter) -> View {
   claim result.board == @board
-  claim result.is_consistent() by { prove result.is_possible(@layout) }
+  claim result.is_consistent()
   claim every ring in 0..ring_count {
     result.found[ring] == if @board.has_tapped(potter, ring) { some(@layout[ring]) } else { none }
   }
