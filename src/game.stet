@@ -212,6 +212,7 @@ pub fn Game.play(edit self, move: Move) {
   claim if succeeds and @board.phase is :collapsed(_, _) { @board.winner() == before.turn.rival() }
 
   // It takes two passes in a row to finish the pot, and nothing else does.
+  claim if move is :pass and before.phase is :playing | :after_pass { succeeds }
   claim if succeeds {
     (@board.phase is :finished) == (move is :pass and before.phase is :after_pass)
       and (@board.phase is :after_pass) == (move is :pass and before.phase is :playing)
