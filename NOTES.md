@@ -33,4 +33,5 @@
 - With `--easy` the computer still shows its guesses at the end, but doesn't play by them.
 - A blank line draws the bowl again. `quit` and the end of the input leave with no winner, and
   don't reveal the soft spots.
-- The exit code is 0 whoever wins, and 2 for a wrong option or input that can't be read.
+- The exit code is 0 whoever wins, and 2 for a wrong option or input that can't be read. It's
+  101 if the output can't be written, and 141 if its reader goes away.

@@ -35,3 +35,8 @@ code=0
 "$PROGRAM" --pot 1 < . > /dev/null 2> out || code=$?
 [ "$code" = 2 ] || { echo "expected exit code 2, but got $code"; exit 1; }
 expect_text '^ribbon: '
+
+# Output that's lost isn't passed off as a game that was played.
+code=0
+"$PROGRAM" --pot 1 < /dev/null > /dev/full 2> out || code=$?
+[ "$code" = 101 ] || { echo "expected exit code 101, but got $code"; exit 1; }
