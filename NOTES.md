@@ -6,6 +6,10 @@
 - What does a collapse cost? We assume that whoever made the cut loses, whatever the score.
 - May the computer reason from what both potters see, such as a thin ring that still stands? We
   assume so. It's never told a ring's softness unless it has tapped that ring.
+- May the computer tap a ring whose softness it could have worked out? It does, in about 1 tap in 6,
+  or 1 in 3 with `--easy`. Ruling that out would change its play, and should make `--easy` harder.
+- Should the pot's number be shown at the start? It is, so a player can learn the soft spots by
+  ending a second game on the same pot. It could be shown at the end instead.
 
 ## Rules that must always hold
 1. No clay appears or vanishes: the two scores and the clay in the pot add up to the starting amount.
@@ -29,7 +33,7 @@
   says to pass.
 - If several rings are overloaded, the profile marks them all with X, and the bowl folds at the highest.
 - The computer's play has no randomness, so the same pot and the same moves give the same game.
-- The computer may spend a turn tapping a ring whose softness it could have worked out.
+- The guesses at the end are rounded, so one of 0% or 100% can be wrong.
 - With `--easy` the computer still shows its guesses at the end, but doesn't play by them.
 - A blank line draws the bowl again. `quit` and the end of the input leave with no winner, and
   don't reveal the soft spots.

@@ -33,15 +33,21 @@ know is firm, and it may believe that the ring is soft.
   the game as it was, and so does any other line that costs no turn.
 - The bowl collapses exactly when a ring carries more than its strength allows, and whoever made
   that cut loses. Otherwise two passes in a row finish it, and the most clay wins.
-- A new bowl stands wherever its soft spots are, and no game has an endless run of moves.
+- A line that spends your turn makes just the move that it was read as, and then the computer makes
+  one move if the game is still on.
+- A new bowl stands wherever its soft spots are, no game has an endless run of moves, and the
+  computer always comes to a decision.
+- No input makes the program panic. A line that's too long to fit in memory can still end it.
 
 **Who knows what**
 - A potter's view has the softness of just the rings that they have tapped. While the bowl stands,
   moving the other spots would change nothing in that view.
 - The computer's moves, and its guesses at the end, are worked out from its own view and hunches.
-  The hunches are given each of your moves, with only what both potters see.
+  It makes the move that it chose. The hunches are given each of your moves, with only what both
+  potters see, and nothing else changes them.
 - The bowl that's drawn for your turn comes from your view alone. So does the reply to any line that
   costs no turn, such as a hint, a warning, a refusal or `quit`.
+- While the game is on, all else that a turn prints comes from the two moves and your view.
 
 **The advice**
 - The real layout of the soft spots always counts as possible. Another is ruled out just when one of
@@ -49,18 +55,17 @@ know is firm, and it may believe that the ring is soft.
 - A cut is judged safe exactly when it can be made and the bowl would stand in every possible
   layout. Any other cut is refused, or made only by a yes on the line after its warning.
 - The odds count the possible layouts, and those in which the cut would collapse the bowl.
-- The hint is a safe cut, and no safe cut is bigger.
+- If any cut is safe, the hint is a safe cut, and no safe cut is bigger.
 - Each ring's deepest safe cut, and the least and the most that it could be soft, are exact. These
   are the numbers behind `safe`, `~`, `?` and `+`.
 - The computer only chooses moves that are allowed, and with `--easy` only safe cuts.
 
 The proofs stop at the numbers and the moves: they don't cover how those are read or written out.
-Nor do they rule out a crash.
 
 ## What's only tested
 - Reading commands and options, the exit codes, the wording and the drawings. Generated games check
-  each `~`, `?`, `+`, column of numbers and warning against a plain model of what you can work out.
-- That the lines which announce each move give away no more than they should, and that the computer
-  makes and announces the move that it chose.
+  each `~`, `?`, `+`, column of numbers, hint and warning against a plain model of what you can work
+  out.
+- That a hint with no safe cut to name offers a tap or a gamble just when some cut could stand.
 - That the odds are fair: each layout is counted once, and is thrown about as often as any other.
 - How the computer's hunches change, and how well it guesses and plays.
