@@ -1,15 +1,8 @@
 # Notes
 
 ## Open questions about the spec
-- Are the two potters always a person and the computer? We assume so, since two people at one
-  terminal would see what each other's taps found.
-- What does a collapse cost? We assume that whoever made the cut loses, whatever the score.
-- May the computer reason from what both potters see, such as a thin ring that still stands? We
-  assume so. It's never told a ring's softness unless it has tapped that ring.
-- May the computer tap a ring whose softness it could have worked out? It does, in about 1 tap in 6,
-  or 1 in 3 with `--easy`. Ruling that out would change its play, and should make `--easy` harder.
-- Should the pot's number be shown at the start? It is, so a player can learn the soft spots by
-  ending a second game on the same pot. It could be shown at the end instead.
+- Between bowls, should `?` print the help, as it does during one? We assume not: the ticket names
+  `q` there but not `?`, and says that any other line just repeats the prompt.
 
 ## Rules that must always hold
 1. No clay appears or vanishes: the two scores and the clay in the pot add up to the starting amount.
@@ -20,8 +13,15 @@
 6. Every game comes to an end.
 7. The drawing, the hint and the odds say just what follows from my own taps and from the loads that
    the pot has held.
+8. Each bowl of a match goes exactly as a single game would, with the same pot, starter, rival and
+   moves. Nothing that either potter learned carries over.
+9. The card counts each finished bowl once. The match ends just when its bowls have all been played
+   or a lead in bowls is more than the bowls left, with the winner that the card shows.
 
 ## Other rules that a player would notice
+- The computer may reason from what both potters see, such as a thin ring that still stands. It may
+  also tap a ring whose softness it could have worked out.
+- The pot's number is shown at the start, though a second game on that pot would reveal its spots.
 - A cut has to leave at least 1 layer in each ring, and a potter can tap each ring only once. A line
   that's refused costs no turn.
 - Equal scores are a draw.
@@ -35,7 +35,16 @@
 - The computer's play has no randomness, so the same pot and the same moves give the same game.
 - The guesses at the end are rounded, so one of 0% or 100% can be wrong.
 - With `--easy` the computer still shows its guesses at the end, but doesn't play by them.
-- A blank line draws the bowl again. `quit` and the end of the input leave with no winner, and
-  don't reveal the soft spots.
+- During a bowl, a blank line draws it again. `quit` and the end of the input leave with no winner,
+  and don't reveal the soft spots. In a match they then say that it's unfinished.
+- Someone who plays as the apprentice does wins 40 to 80 of pots 0 to 199 against `--medium`,
+  starting the even ones. `--medium` with `--easy` is a wrong option.
+- In a match, each pot has the number after the last one's, with 0 after the largest. The potters
+  take turns to start, and `--second` gives the computer the first bowl.
+- The card follows each verdict. It shows the clay kept, which is none for whoever collapsed a bowl.
+- Between bowls, only `next` goes on. `score` and `help` are answered and followed by the prompt,
+  `quit` or `q` leaves, and any other line just repeats the prompt.
+- During a bowl of a match, `score` prints the card and `next` is refused. Neither costs a turn, and
+  each drops a risky cut that's waiting for a yes. Outside a match, both are unknown.
 - The exit code is 0 whoever wins, and 2 for a wrong option or input that can't be read. It's
   101 if the output can't be written, and 141 if its reader goes away.
