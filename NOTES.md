@@ -34,7 +34,8 @@
 - If several rings are overloaded, the profile marks them all with X, and the bowl folds at the highest.
 - The computer's play has no randomness, so the same pot and the same moves give the same game.
 - The guesses at the end are rounded, so one of 0% or 100% can be wrong.
-- With `--easy` the computer still shows its guesses at the end, but doesn't play by them.
+- With `--easy` the computer still shows its guesses at the end, but doesn't play by them. With
+  `--medium` it shows them all too, though it plays by just the three likeliest layouts.
 - During a bowl, a blank line draws it again. `quit` and the end of the input leave with no winner,
   and don't reveal the soft spots. In a match they then say that it's unfinished.
 - Someone who plays as the apprentice does wins 40 to 80 of pots 0 to 199 against `--medium`,

@@ -6,6 +6,7 @@ but every ring of the wall still has to hold up the clay above it. Whoever colla
     stet build -o tmp/ribbon
     tmp/ribbon                   # a new pot
     tmp/ribbon --easy            # a gentler rival, and the one to start with
+    tmp/ribbon --medium          # a rival between that one and the default
     tmp/ribbon --pot 7 --second  # the same pot every time, and the computer starts
 
 ## How to play
@@ -25,6 +26,14 @@ that shows the soft spots, what the computer had guessed, and any collapse.
 
 The computer watches what you cut after you tap, and what you leave. Shy away from a ring that you
 know is firm, and it may believe that the ring is soft.
+
+## The rivals
+The default is a master, who looks ahead on every layout that the soft spots could have, and may
+gamble. The journeyman of `--medium` looks ahead on only the three that it thinks likeliest, and
+makes only safe cuts. The apprentice of `--easy` makes only safe cuts too, and doesn't look ahead.
+
+Someone who plays as the apprentice does wins 54 of pots 0 to 199 against the journeyman, starting
+the even ones.
 
 ## What's proved
 **The rules**
@@ -58,7 +67,7 @@ know is firm, and it may believe that the ring is soft.
 - If any cut is safe, the hint is a safe cut, and no safe cut is bigger.
 - Each ring's deepest safe cut, and the least and the most that it could be soft, are exact. These
   are the numbers behind `safe`, `~`, `?` and `+`.
-- The computer only chooses moves that are allowed, and with `--easy` only safe cuts.
+- The computer only chooses moves that are allowed, and with `--easy` or `--medium` only safe cuts.
 
 The proofs stop at the numbers and the moves: they don't cover how those are read or written out.
 

@@ -13,22 +13,28 @@ import ./view { View }
 // cut.
 const drift_per_move = 0.5
 
-// An apprentice never guesses, gambles or looks ahead.
-pub type Skill = apprentice | master
+// A journeyman rehearses on just this many pots, the likeliest. More would make it stronger.
+const journeymans_guesses = 3
+
+// An apprentice never guesses, gambles or looks ahead. A journeyman never gambles.
+pub type Skill = apprentice | journeyman | master
 
 // `view` belongs to the potter whose turn it is.
 pub fn choose(view: View, hunches: Hunches, skill: Skill = :master) -> Move uses nothing {
   proved require view.board.is_in_play(), view.is_of(view.board.turn)
   claim terminates
   claim view.board.refusal(result) is none
-  claim if skill is :apprentice and result is :cut(cut) { view.is_safe(cut) }
+  claim if skill is not :master and result is :cut(cut) { view.is_safe(cut) }
 
   if skill is :apprentice { return habits.careful_move(view) }
   if view.board.wins_by_passing() { return :pass }
 
-  guesses = hunches.guesses(view).sorted_by(guess => -guess.chance)
+  var guesses = hunches.guesses(view).sorted_by(guess => -guess.chance)
+  if skill is :journeyman { guesses.truncate(journeymans_guesses) }
+
   var best: Move = :pass, least_regret = F64.infinity()
   for move in candidates(view) {
+    if skill is :journeyman and move is :cut(cut) and not view.is_safe(cut) { continue }
     if expected_regret(view.board, move, guesses, least_regret) is some(expected) {
       best = move
       least_regret = expected

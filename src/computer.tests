@@ -15,8 +15,8 @@ test "its move is allowed, and never a sure collapse" (number: LayoutNumber, ste
   game.play(move)
 }
 
-fn gambles(view: View) -> Bool {
-  choose(view, Hunches()) is :cut(cut) and not view.is_safe(cut)
+fn gambles(view: View, skill: Skill = :master) -> Bool {
+  choose(view, Hunches(), skill) is :cut(cut) and not view.is_safe(cut)
 }
 
 test "it doesn't stake a new pot on its first cut" {
@@ -38,13 +38,15 @@ test "at its last chance, it gambles if it's behind and not if it's well ahead" 
   expect not gambles(last_chance(35))
 }
 
-fn match_with_careful_person(seed: Int) -> Board {
+test "a journeyman doesn't gamble even then" { expect not gambles(last_chance(28), :journeyman) }
+
+fn game_with_careful_person(seed: Int, skill: Skill) -> Board {
   var rng = random.new(seed), hunches = Hunches()
   var game = wheel.new_game(edit rng, Potter.all[seed % 2])
   while not game.board.is_over() {
     view = game.view(game.board.turn)
     if game.board.turn is :computer {
-      game.play(choose(view, hunches))
+      game.play(choose(view, hunches, skill))
     } else {
       move = habits.careful_move(view)
       hunches.watch(game.board, move)
@@ -59,8 +61,19 @@ test "it wins most games against a merely careful potter" {
   set_time_limit(120s)
   var wins = 0
   for seed in 0..10 {
-    if match_with_careful_person(seed).winner() == :computer { wins += 1 }
+    if game_with_careful_person(seed, :master).winner() == :computer { wins += 1 }
   }
 
   expect wins >= 7
+}
+
+// This has to be from 40 to 80, and README.md gives the figure.
+test "a careful potter wins 54 of pots 0 to 199 against the journeyman" {
+  set_time_limit(120s)
+  var wins = 0
+  for seed in 0..200 {
+    if game_with_careful_person(seed, :journeyman).winner() == :person { wins += 1 }
+  }
+
+  expect wins == 54
 }

@@ -4,7 +4,7 @@ must not panic
 import cli
 import io
 import random
-import ./computer
+import ./computer { Skill }
 import ./game
 import ./hunches
 import ./session { Session }
@@ -25,9 +25,14 @@ data Options {
   pot: u64?,     // play pot number N, which is the same every time
   second: Bool,  // let the computer move first
   easy: Bool,    // play an apprentice, who never guesses or gambles
-}
+  medium: Bool,  // play a journeyman, who looks ahead but never gambles
+} where not (easy and medium), "--medium can't be used with --easy"
 
 Options is cli.Cli { pot as "--pot N" }
+
+fn Options.skill(self) -> Skill {
+  if @easy { :apprentice } else if @medium { :journeyman } else { :master }
+}
 
 fn play(options: Options) {
   number = options.pot else u64(Random.below(fresh_pots))
@@ -35,7 +40,7 @@ fn play(options: Options) {
   game = wheel.new_game(edit rng, if options.second { :computer } else { :person })
   Console.print("One More Clay Ribbon, pot {number}")
 
-  var session = Session(game, if options.easy { :apprentice } else { :master })
+  var session = Session(game, options.skill())
   var input = io.stdin()
   loop {
     for line in session.take_output() { Console.print(line) }

@@ -66,3 +66,16 @@ test "the hint doesn't invite a cut once every cut is fatal" with scenarios {
     expect lines[0] == "The bowl can't spare another layer, so it's time to pass."
   })
 }
+
+test "a journeyman plays like neither of the other two" with scenarios {
+  with_program(() => {
+    expect run_command("--pot 7 --medium", input: "tap 4\n").stdout.contains("computer taps ring 4")
+  })
+}
+
+test "only one rival can be asked for" with scenarios {
+  with_program(() => {
+    refused = run_command("--easy --medium")
+    expect refused.exit_code == 2 and refused.stdout == "" and refused.stderr.contains("--medium")
+  })
+}
