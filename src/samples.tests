@@ -1,5 +1,6 @@
 // A pot for tests to play on.
-import ./game { Game, Move, Potter }
+import ./card { Bowl, Card, Length }
+import ./game { Board, Game, Move, Potter }
 import ./pot { Cut, Layout, Ring, Thickness, Wall }
 
 pub const sample_wall = Wall { rings: [4, 6, 7, 9, 11, 13, 15, 18] }
@@ -40,4 +41,22 @@ pub fn game_in_progress(number: LayoutNumber, steps: [Step]) -> Game {
   }
 
   game
+}
+
+// A bowl that went to the kiln with these scores.
+pub fn fired(pot: u64, person: Size, computer: Size) -> Bowl {
+  Bowl {
+    pot,
+    board: Board { ..game_after([]).board, phase: :finished, scores: [person, computer] },
+  }
+}
+
+pub fn collapsed(bowl: Bowl, culprit: Potter) -> Bowl {
+  Bowl { ..bowl, board: Board { ..bowl.board, phase: :collapsed(4, culprit) } }
+}
+
+pub fn card_of(length: Length, bowls: [Bowl]) -> Card {
+  var card = Card(length)
+  for bowl in bowls { card.record(bowl) }
+  card
 }

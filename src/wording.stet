@@ -1,4 +1,5 @@
 // The sentences that the player reads.
+import ./card { Bowl, Card, Outcome }
 import ./commands
 import ./game { Board, Move, Refusal }
 import ./habits
@@ -125,4 +126,39 @@ pub fn verdict(board: Board) -> Text {
       "The bowl goes to the kiln. The computer wins by {board.lead(:computer)}."
     (_, none) => "The bowl goes to the kiln. It's a draw."
   }
+}
+
+fn ending(board: Board) -> Str {
+  match (board.phase, board.winner()) {
+    (:collapsed(_, :person), _) => "You collapsed it."
+    (:collapsed(_, :computer), _) => "The computer collapsed it."
+    (_, some(:person)) => "You won."
+    (_, some(:computer)) => "The computer won."
+    (_, none) => "A draw."
+  }
+}
+
+fn bowl_line(number: Int, bowl: Bowl) -> Text {
+  "Bowl {number}, pot {bowl.pot}: you {bowl.kept(:person)}, computer {bowl.kept(:computer)}."
+    + " {ending(bowl.board)}"
+}
+
+fn totals(card: Card) -> Text {
+  "Bowls: you {card.won(:person)}, computer {card.won(:computer)}, drawn {card.drawn()}."
+    + " Kept: you {card.kept(:person)}, computer {card.kept(:computer)}."
+}
+
+pub fn card_lines(card: Card) -> List<Text> {
+  var lines = List<Text>()
+  for at, bowl in card.bowls { lines.push(bowl_line(at + 1, bowl)) }
+  lines.push(totals(card))
+  lines
+}
+
+pub table match_verdict(outcome: Outcome) -> Str {
+  :on_bowls(:person)   => "You win the match!"
+  :on_clay(:person)    => "You win the match on clay!"
+  :on_bowls(:computer) => "The computer wins the match."
+  :on_clay(:computer)  => "The computer wins the match on clay."
+  :draw                => "The match is a draw."
 }
