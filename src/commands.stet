@@ -31,6 +31,24 @@ pub fn parse(line: Str) -> Command {
   }
 }
 
+pub fn asks_for_help(line: Str) -> Bool {
+  (parse(line) catch _ { return false }) is :help
+}
+
+// The lines that mean something between the bowls of a match. A `?` isn't one of them.
+pub type MatchCommand = score | next | help | quit | other
+
+pub fn parse_for_match(line: Str) -> MatchCommand {
+  lowered = line.lower_ascii()
+  match lowered.words().list() {
+    ["score"] => :score
+    ["next"] => :next
+    ["help"] => :help
+    ["quit" | "q"] => :quit
+    else => :other
+  }
+}
+
 fn parse_ring(word: Str) -> Ring {
   if word.parse_digits(10) is some(number) and 1 <= number <= pot.ring_count { return number - 1 }
   fail Mistake.no_such_ring

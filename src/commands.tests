@@ -38,3 +38,11 @@ test "numbers out of range are refused" {
 test "a cut that's spelled out reads back" (cut: Cut) {
   expect parse(spell(cut)) == :play(:cut(cut))
 }
+
+test "a match's commands are read in any case and spacing" {
+  expect parse_for_match(each("score", " SCORE\t")) == :score
+  expect parse_for_match(each("next", "  Next ")) == :next
+  expect parse_for_match("Help") == :help
+  expect parse_for_match(each("quit", " Q")) == :quit
+  expect parse_for_match(each("", "n", "s", "?", "y", "next bowl", "score 1", "pass")) == :other
+}

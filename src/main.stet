@@ -3,12 +3,14 @@ must not panic
 
 import cli
 import io
-import random
+import ./card
 import ./computer { Skill }
-import ./game
+import ./game { Potter }
 import ./hunches
+import ./matches { Match }
 import ./session { Session }
 import ./wheel
+import ./wording
 
 // Nothing gets around the claims on how the computer learns and chooses.
 claim never uses hunches.Hunches.watch except [Session.play_for_person]
@@ -22,33 +24,57 @@ const fresh_pots = 1_000_000
 
 // Trim a bowl against the computer, without bringing it down.
 data Options {
-  pot: u64?,     // play pot number N, which is the same every time
-  second: Bool,  // let the computer move first
-  easy: Bool,    // play an apprentice, who never guesses or gambles
-  medium: Bool,  // play a journeyman, who looks ahead but never gambles
+  pot: u64?,            // play pot number N, which is the same every time
+  second: Bool,         // let the computer move first
+  easy: Bool,           // play an apprentice, who never guesses or gambles
+  medium: Bool,         // play a journeyman, who looks ahead but never gambles
+  bowls: card.Length?,  // play a match of up to N bowls, from 2 to 10
 } where not (easy and medium), "--medium can't be used with --easy"
 
-Options is cli.Cli { pot as "--pot N" }
+Options is cli.Cli { pot as "--pot N", bowls as "--match N" }
 
 fn Options.skill(self) -> Skill {
   if @easy { :apprentice } else if @medium { :journeyman } else { :master }
 }
 
-fn play(options: Options) {
-  number = options.pot else u64(Random.below(fresh_pots))
-  var rng = random.new(number)
-  game = wheel.new_game(edit rng, if options.second { :computer } else { :person })
-  Console.print("One More Clay Ribbon, pot {number}")
+fn print(lines: [Text]) {
+  for line in lines { Console.print(line) }
+}
 
-  var session = Session(game, options.skill())
+fn play_game(number: u64, first: Potter, skill: Skill) {
+  Console.print("One More Clay Ribbon, pot {number}")
+  print(wording.opening)
+
+  var session = Session(wheel.numbered_game(number, first), skill)
   var input = io.stdin()
   loop {
-    for line in session.take_output() { Console.print(line) }
+    print(session.take_output())
     if session.is_over() { return }
     match input.read_line() {
       some(line) => session.answer(line.utf8_lossy())
       none => session.quit()
     }
+  }
+}
+
+fn play_match(take contest: Match) {
+  var input = io.stdin()
+  loop {
+    print(contest.take_output())
+    if contest.is_over() { return }
+    match input.read_line() {
+      some(line) => contest.answer(line.utf8_lossy())
+      none => contest.quit()
+    }
+  }
+}
+
+fn play(options: Options) {
+  number = options.pot else u64(Random.below(fresh_pots))
+  first: Potter = if options.second { :computer } else { :person }
+  match options.bowls {
+    some(length) => play_match(Match(length, number, first, options.skill()))
+    none => play_game(number, first, options.skill())
   }
 }
 

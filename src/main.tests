@@ -79,3 +79,20 @@ test "only one rival can be asked for" with scenarios {
     expect refused.exit_code == 2 and refused.stdout == "" and refused.stderr.contains("--medium")
   })
 }
+
+test "a match has 2 to 10 bowls" with scenarios {
+  with_program(() => {
+    for length in ["1", "11", "0", "-2", "many", ""] {
+      refused = run_command("--match {length}")
+      expect refused.exit_code == 2 and refused.stdout == "" and refused.stderr.contains("--match")
+    }
+  })
+}
+
+test "outside a match, score and next are unknown, and the help leaves them out" with scenarios {
+  with_program(() => {
+    lines = run_command("--pot 1", input: "score\nnext\n").stdout.lines().last_items(3)
+    expect lines[..2].all(line => line == "Try cut 2-4 1, tap 5, pass, hint, look, help or quit.")
+    expect not run_command("--pot 1", input: "help\n").stdout.contains("match")
+  })
+}

@@ -10,8 +10,6 @@ import ./profile
 import ./view { View }
 import ./wording
 
-const opening: List<Text> = [wording.welcome, "", profile.legend]
-
 pub type Session {
   game: Game,
   skill: Skill,
@@ -22,15 +20,17 @@ pub type Session {
 }
 
 pub fn Session.new(game: Game, skill: Skill = :master) -> Session {
-  claim result.has_gone_on_from(game, Hunches(), skill, opening)
+  claim result.has_gone_on_from(game, Hunches(), skill, [])
   claim result.is_over() or result.awaits_person()
 
-  var session = Session { game, skill, hunches: Hunches(), output: opening }
+  var session = Session { game, skill, hunches: Hunches() }
   session.go_on()
   session
 }
 
 pub fn Session.is_over(self) -> Bool { @has_quit or @game.board.is_over() }
+
+pub fn Session.board(self) -> Board { @game.board }
 
 // Returns the lines that haven't been printed yet.
 pub fn Session.take_output(edit self) -> List<Text> { replace(edit @output, []) }
@@ -81,6 +81,12 @@ pub fn Session.answer(edit self, line: Str) {
     :no if gamble is not none => @say(wording.second_thoughts(@game.board))
     :yes | :no => @say(commands.Mistake.unknown.message)
   }
+}
+
+// Gives a reply to a line that wasn't for this game. Like any line but a yes, it drops a risky cut.
+pub fn Session.interrupt(edit self, reply: [Text]) {
+  @gamble = none
+  @output += reply
 }
 
 pub fn Session.quit(edit self) {

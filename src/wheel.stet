@@ -15,6 +15,12 @@ pub fn new_game(edit rng: random.Rng, first: Potter) -> Game {
   Game(thrown_wall(bulges), layout, first)
 }
 
+// The same number always gives the same pot.
+pub fn numbered_game(number: u64, first: Potter) -> Game {
+  var rng = random.new(number)
+  new_game(edit rng, first)
+}
+
 fn thrown_wall(bulges: [Bulge; ring_count]) -> Wall {
   // The pot stands wherever its soft spots are, so its shape gives none of them away.
   claim every layout: pot.Layout { pot.stands(result, layout) }

@@ -1,5 +1,5 @@
 // The sentences that the player reads.
-import ./card { Bowl, Card, Outcome }
+import ./card { Bowl, Card, Length, Outcome }
 import ./commands
 import ./game { Board, Move, Refusal }
 import ./habits
@@ -7,13 +7,16 @@ import ./pot { Cut, Ring, Softness, Wall }
 import ./profile
 import ./view { Risk, View }
 
-pub const welcome = """
+const welcome = """
   Trim more clay than the computer does. Whoever collapses the bowl loses.
     cut 2-4 1   shave 1 layer off each of rings 2 to 4 (up to 3 rings, any depth)
     tap 5       spend your turn to learn whether ring 5 has a soft spot
     pass        two passes in a row finish the bowl
     help        the full rules, and the other commands
   """
+
+// This follows the title.
+pub const opening: List<Text> = [welcome, "", profile.legend]
 
 pub const help = """
   You and the computer take turns at one bowl. Each layer you shave off scores 1.
@@ -40,6 +43,20 @@ pub const help = """
     safe        the layers you can surely take from that ring alone
   {profile.legend}
   """
+
+// In a match, this follows the help.
+pub const match_help = """
+
+  In a match, you take turns to start. Most bowls wins, and then most clay kept.
+  You each keep the clay you scored from a bowl, but whoever collapses it keeps
+  none. The match stops early once a lead in bowls is more than the bowls left.
+
+    score       show the card: each finished bowl, and the totals
+    next        start the next bowl, once this one is finished
+  """
+
+pub const finish_first = "Finish this bowl first."
+pub const match_farewell = "You leave the match unfinished."
 
 pub table refusal(reason: Refusal) -> Str {
   :game_over      => "The game is over."
@@ -127,6 +144,16 @@ pub fn verdict(board: Board) -> Text {
     (_, none) => "The bowl goes to the kiln. It's a draw."
   }
 }
+
+pub fn match_title(length: Length, pot: u64) -> Text {
+  "One More Clay Ribbon, bowl 1 of {length}, pot {pot}"
+}
+
+fn next_bowl(card: Card) -> Text { "{card.bowls.size + 1} of {card.length}" }
+
+pub fn bowl_title(card: Card, pot: u64) -> Text { "Bowl {next_bowl(card)}, pot {pot}" }
+
+pub fn next_prompt(card: Card) -> Text { "Type next for bowl {next_bowl(card)}, or quit." }
 
 fn ending(board: Board) -> Str {
   match (board.phase, board.winner()) {
