@@ -30,6 +30,16 @@ expect_text 'You collapsed the bowl'
 { head -c 10000000 /dev/zero; printf '\n\377\376\ntap 1\n'; } | "$PROGRAM" --pot 1 > out
 expect_text 'You tap ring 1'
 
+# A match of 10 stops once I've collapsed 6 bowls. Each has a huge line, and bytes that aren't text.
+for bowl in 1 2 3 4 5 6 7 8 9 10; do
+  printf 'help\nscore\n'
+  head -c 1000000 /dev/zero
+  printf '\ncut 6-8 8\ny\n\377\376\nnext\n'
+done | "$PROGRAM" --match 10 --pot 1 --medium > out
+check_output
+expect_text '^Bowls: you 0, computer 6, drawn 0\. '
+expect_text '^The computer wins the match\.$'
+
 # A folder can't be read as input.
 code=0
 "$PROGRAM" --pot 1 < . > /dev/null 2> out || code=$?
