@@ -85,6 +85,9 @@ pub fn Session.answer(edit self, line: Str) {
 
 // Gives a reply to a line that wasn't for this game. Like any line but a yes, it drops a risky cut.
 pub fn Session.interrupt(edit self, reply: [Text]) {
+  claim identical(self, Session { ..old self, gamble: none, output: @output })
+  claim @output == old @output + reply
+
   @gamble = none
   @output += reply
 }

@@ -78,3 +78,7 @@ spec fn Session.is_round_after(self, before: Session, move: Move) -> Bool {
     before.output + [wording.your_move(move, game.view(:person))],
   )
 }
+
+pub spec fn Session.unprinted(self) -> [Text] { @output }
+
+pub spec fn Session.once_printed(self) -> Session { Session { ..self, output: [] } }
