@@ -8,6 +8,7 @@ but every ring of the wall still has to hold up the clay above it. Whoever colla
     tmp/ribbon --easy            # a gentler rival, and the one to start with
     tmp/ribbon --medium          # a rival between that one and the default
     tmp/ribbon --pot 7 --second  # the same pot every time, and the computer starts
+    tmp/ribbon --match 4         # a match of up to 4 bowls, against any of the rivals
 
 ## How to play
 The bowl has 8 rings, numbered from the rim. A layer weighs 1, and each firm layer of a ring holds
@@ -26,6 +27,18 @@ that shows the soft spots, what the computer had guessed, and any collapse.
 
 The computer watches what you cut after you tap, and what you leave. Shy away from a ring that you
 know is firm, and it may believe that the ring is soft.
+
+## A match
+`--match N` plays up to N bowls, from 2 to 10, on pots with consecutive numbers. You take turns to
+start. You each keep the clay that you scored from a bowl, but whoever collapses it keeps none. Most
+bowls wins, and then most clay kept. The match stops early once a lead in bowls is more than the
+bowls left.
+
+The card follows each bowl, and `score` shows it at any time. Type `next` for the next bowl.
+
+    Bowl 1, pot 7: you 31, computer 28. You won.
+    Bowl 2, pot 8: you 0, computer 9. You collapsed it.
+    Bowls: you 1, computer 1, drawn 0. Kept: you 31, computer 37.
 
 ## The rivals
 The default is a master, who looks ahead on every layout that the soft spots could have, and may
@@ -69,6 +82,18 @@ the even ones.
   are the numbers behind `safe`, `~`, `?` and `+`.
 - The computer only chooses moves that are allowed, and with `--easy` or `--medium` only safe cuts.
 
+**A match**
+- Each bowl starts as a new single game on its pot, against the same rival, with the potters taking
+  turns to start. It's given nothing that was learned in an earlier bowl.
+- During a bowl, `score`, `next` and `help` only reply, and drop a risky cut that's waiting. Any other
+  line does and prints just what it would in that single game, before the match adds its own lines.
+- Between bowls, only `next` starts a bowl, and no other line changes the card.
+- A bowl goes on the card once, when it's finished, and counts as one win or one draw. Its potters
+  keep what they scored, except that whoever collapsed it keeps none.
+- Unless you leave, the match ends just after its last bowl, or once a lead in bowls is more than
+  the bowls left. The winner that's announced has the most bowls on the card, or else the most clay.
+- Stopping early never changes the winner, however the other bowls would have gone.
+
 The proofs stop at the numbers and the moves: they don't cover how those are read or written out.
 
 ## What's only tested
@@ -77,4 +102,6 @@ The proofs stop at the numbers and the moves: they don't cover how those are rea
   out.
 - That a hint with no safe cut to name offers a tap or a gamble just when some cut could stand.
 - That the odds are fair: each layout is counted once, and is thrown about as often as any other.
-- How the computer's hunches change, and how well it guesses and plays.
+- How the computer's hunches change, and how well it guesses and plays, including the 54 above.
+- That the options start the match that was asked for, the replies between bowls, and the card's
+  lines. Generated matches check its totals against the verdicts and scores of single games.
