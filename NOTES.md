@@ -1,8 +1,10 @@
 # Notes
 
 ## Open questions about the spec
-- Between bowls, should `?` print the help, as it does during one? We assume not: the ticket names
-  `q` there but not `?`, and says that any other line just repeats the prompt.
+- Should `guess` count what the computer's own taps found? Its real guess for a ring that it has
+  tapped is 0% or 100%, so I'd learn that ring's secret for free, against rule 4. We keep the rule:
+  `guess` counts such a tap only if I already know just how soft that ring is. Until I do, its figures
+  can differ from those that the computer plays by and shows at the end.
 
 ## Rules that must always hold
 1. No clay appears or vanishes: the two scores and the clay in the pot add up to the starting amount.
@@ -17,6 +19,7 @@
    moves. Nothing that either potter learned carries over.
 9. The card counts each finished bowl once. The match ends just when its bowls have all been played
    or a lead in bowls is more than the bowls left, with the winner that the card shows.
+10. Asking changes nothing. However often I type `guess`, the same moves give the same game.
 
 ## Other rules that a player would notice
 - The computer may reason from what both potters see, such as a thin ring that still stands. It may
@@ -33,9 +36,11 @@
   says to pass.
 - If several rings are overloaded, the profile marks them all with X, and the bowl folds at the highest.
 - The computer's play has no randomness, so the same pot and the same moves give the same game.
-- The guesses at the end are rounded, so one of 0% or 100% can be wrong.
-- With `--easy` the computer still shows its guesses at the end, but doesn't play by them. With
-  `--medium` it shows them all too, though it plays by just the three likeliest layouts.
+- During a bowl, `guess` lists all eight rings, with no drawing or prompt. It costs no turn, drops a
+  risky cut that's waiting for a yes, and has no short form.
+- The guesses are rounded, by `guess` just as at the end, so one of 0% or 100% can be wrong.
+- With `--easy` the computer still shows its guesses, but doesn't play by them. With `--medium` it
+  shows them all too, though it plays by just the three likeliest layouts.
 - During a bowl, a blank line draws it again. `quit` and the end of the input leave with no winner,
   and don't reveal the soft spots. In a match they then say that it's unfinished.
 - Someone who plays as the apprentice does wins 40 to 80 of pots 0 to 199 against `--medium`,
@@ -43,8 +48,8 @@
 - In a match, each pot has the number after the last one's, with 0 after the largest. The potters
   take turns to start, and `--second` gives the computer the first bowl.
 - The card follows each verdict. It shows the clay kept, which is none for whoever collapsed a bowl.
-- Between bowls, only `next` goes on. `score` and `help` are answered and followed by the prompt,
-  `quit` or `q` leaves, and any other line just repeats the prompt.
+- Between bowls, only `next` goes on. `score`, and `help` or `?`, are answered and followed by the
+  prompt. `quit` or `q` leaves, and any other line, even `guess`, just repeats the prompt.
 - During a bowl of a match, `score` prints the card and `next` is refused. Neither costs a turn, and
   each drops a risky cut that's waiting for a yes. Outside a match, both are unknown.
 - The exit code is 0 whoever wins, and 2 for a wrong option or input that can't be read. It's
