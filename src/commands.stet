@@ -31,11 +31,7 @@ pub fn parse(line: Str) -> Command {
   }
 }
 
-pub fn asks_for_help(line: Str) -> Bool {
-  (parse(line) catch _ { return false }) is :help
-}
-
-// The lines that mean something between the bowls of a match. A `?` isn't one of them.
+// The lines that mean something between the bowls of a match.
 pub type MatchCommand = score | next | help | quit | other
 
 pub fn parse_for_match(line: Str) -> MatchCommand {
@@ -43,7 +39,7 @@ pub fn parse_for_match(line: Str) -> MatchCommand {
   match lowered.words().list() {
     ["score"] => :score
     ["next"] => :next
-    ["help"] => :help
+    ["help" | "?"] => :help
     ["quit" | "q"] => :quit
     else => :other
   }

@@ -42,7 +42,7 @@ test "a cut that's spelled out reads back" (cut: Cut) {
 test "a match's commands are read in any case and spacing" {
   expect parse_for_match(each("score", " SCORE\t")) == :score
   expect parse_for_match(each("next", "  Next ")) == :next
-  expect parse_for_match("Help") == :help
+  expect parse_for_match(each("Help", "?", " ? ")) == :help
   expect parse_for_match(each("quit", " Q")) == :quit
-  expect parse_for_match(each("", "n", "s", "?", "y", "next bowl", "score 1", "pass")) == :other
+  expect parse_for_match(each("", "n", "s", "? 1", "y", "next bowl", "score 1", "pass")) == :other
 }

@@ -103,8 +103,8 @@ fn Match.answer_during_bowl(edit self, take session: Session, line: Str) {
   match commands.parse_for_match(line) {
     :score => session.interrupt(wording.card_lines(@card))
     :next => session.interrupt([wording.finish_first])
-    _ if commands.asks_for_help(line) => session.interrupt([wording.help, wording.match_help])
-    :help | :quit | :other => session.answer(line)
+    :help => session.interrupt([wording.help, wording.match_help])
+    :quit | :other => session.answer(line)
   }
 
   @carry_on(session)

@@ -40,14 +40,15 @@ test "during a bowl, score and next cost no turn, and drop a risky cut" {
 }
 
 test "the help explains the match too" {
-  expect reply([each("help", "?")]) == [wording.help, wording.match_help]
-  expect reply(["pass", "pass", "help"]) == [wording.help, wording.match_help, prompt]
+  help = each("help", "?")
+  expect reply([help]) == [wording.help, wording.match_help]
+  expect reply(["pass", "pass", help]) == [wording.help, wording.match_help, prompt]
   expect wording.match_help.contains(each("  score ", "  next ", "most clay kept"))
 }
 
 test "between bowls, only next goes on" {
   expect reply(["pass", "pass", "score"]) == card_and_prompt
-  expect reply(["pass", "pass", each("", "pass", "cut 1 1", "y", "n", "hint", "look", "?", "x")])
+  expect reply(["pass", "pass", each("", "pass", "cut 1 1", "y", "n", "hint", "look", "x")])
     == [prompt]
   expect reply(["pass", "pass", "next"])[..3]
     == ["", "Bowl 2 of 3, pot 8", "The computer shaves 6 layers off ring 1: a ribbon of 6."]

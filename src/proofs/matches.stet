@@ -67,8 +67,8 @@ spec fn Match.has_answered_during_bowl(self, before: Match, session: Session, li
   single = match commands.parse_for_match(line) {
     :score => interrupted(session, wording.card_lines(before.card))
     :next => interrupted(session, [wording.finish_first])
-    _ if commands.asks_for_help(line) => interrupted(session, [wording.help, wording.match_help])
-    :help | :quit | :other => answered(session, line)
+    :help => interrupted(session, [wording.help, wording.match_help])
+    :quit | :other => answered(session, line)
   }
 
   @has_followed(before, single, before.output)
