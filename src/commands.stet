@@ -2,7 +2,7 @@
 import ./game { Move }
 import ./pot { Cut, Ring, Thickness }
 
-pub type Command = play(Move) | look | hint | help | quit | yes | no
+pub type Command = play(Move) | look | hint | guess | help | quit | yes | no
 
 pub table Mistake | message: Str {
   unknown         | "Try cut 2-4 1, tap 5, pass, hint, look, help or quit."
@@ -23,6 +23,7 @@ pub fn parse(line: Str) -> Command {
     ["pass" | "p"] => :play(:pass)
     ["look" | "l"] | [] => :look
     ["hint"] => :hint
+    ["guess"] => :guess
     ["help" | "?"] => :help
     ["quit" | "q"] => :quit
     ["yes" | "y"] => :yes

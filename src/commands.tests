@@ -14,6 +14,7 @@ test "each command is read in full and for short" {
   expect parse(each("pass", "p")) == :play(:pass)
   expect parse(each("look", "l")) == :look
   expect parse("hint") == :hint
+  expect parse(each("guess", " GUESS\t")) == :guess
   expect parse(each("help", "?")) == :help
   expect parse(each("quit", "q")) == :quit
   expect parse(each("yes", "y")) == :yes
@@ -21,7 +22,7 @@ test "each command is read in full and for short" {
 }
 
 test "each mistake is named" {
-  expect parse(each("dance", "pass 2", "çut 1 1")) fails :unknown
+  expect parse(each("dance", "pass 2", "g", "guess 3", "çut 1 1")) fails :unknown
   expect parse(each("cut", "cut 2", "cut 2 4 1")) fails :bad_cut
   expect parse(each("tap", "tap 1 2")) fails :bad_tap
   expect parse("cut 1-4 1") fails :run_too_long

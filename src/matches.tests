@@ -48,8 +48,11 @@ test "the help explains the match too" {
 
 test "between bowls, only next goes on" {
   expect reply(["pass", "pass", "score"]) == card_and_prompt
-  expect reply(["pass", "pass", each("", "pass", "cut 1 1", "y", "n", "hint", "look", "x")])
-    == [prompt]
+  expect reply([
+    "pass",
+    "pass",
+    each("", "pass", "cut 1 1", "y", "n", "hint", "guess", "look", "x"),
+  ]) == [prompt]
   expect reply(["pass", "pass", "next"])[..3]
     == ["", "Bowl 2 of 3, pot 8", "The computer shaves 6 layers off ring 1: a ribbon of 6."]
 }

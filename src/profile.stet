@@ -35,6 +35,8 @@ fn half_ring(board: Board, ring: Ring, layers: Str) -> Text {
 
 fn columns(cells: [Text]) -> Text { cells.map(cell => cell.pad_start(5)).join(" ") }
 
+pub fn percent(chance: F64) -> Text { "{(100.0 * chance).to_fixed(0)}%" }
+
 fn tap_marks(board: Board, ring: Ring) -> Text {
   yours = if board.has_tapped(:person, ring) { "Y" } else { " " }
   theirs = if board.has_tapped(:computer, ring) { "C" } else { " " }
@@ -79,7 +81,7 @@ pub fn revealed(board: Board, layout: Layout, suspicion: fn(Ring) -> F64) -> Lis
       "{wall.load(ring)}",
       "{wall.strength(ring, layout[ring])}",
       if layout[ring] > 0 { "{layout[ring]}" } else { "-" },
-      "{(100.0 * suspicion(ring)).to_fixed(0)}%",
+      percent(suspicion(ring)),
     ])
     lines.push(row("{ring + 1}", half_ring(board, ring, clay(board, ring, weak)), notes))
   }

@@ -61,7 +61,7 @@ pub fn Session.answer(edit self, line: Str) {
   // A line that doesn't spend the turn changes nothing, and gives nothing away.
   claim if Session.go_on never called { @game == old @game and identical(@hunches, old @hunches) }
   claim if Session.go_on never called {
-    @output == old @output + free_reply((old @game).view(:person), old @gamble, line)
+    @output == old @output + free_reply((old @game).view(:person), old @hunches, old @gamble, line)
   }
 
   gamble = @gamble.take()
@@ -75,6 +75,7 @@ pub fn Session.answer(edit self, line: Str) {
     :play(move) => @play_for_person(move)
     :look => @show_pot()
     :hint => @say(wording.hint(@game.view(:person)))
+    :guess => @output += wording.guesses(@game.view(:person), @hunches)
     :help => @say(wording.help)
     :quit => @quit()
     :yes if gamble is some(cut) => @play_for_person(:cut(cut))

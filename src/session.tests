@@ -73,12 +73,12 @@ test "a risky cut is made only if the very next line says yes" {
   expect reply(["cut 5 2", "y"], game_after([])).last()
     == "You collapsed the bowl, so the computer wins."
   expect reply(["cut 5 2", "n"], game_after([])) == ["You lift the tool. Your move?"]
-  expect reply(["cut 5 2", each("n", "", "look", "dance"), "y"], game_after([]))
+  expect reply(["cut 5 2", each("n", "", "look", "guess", "dance"), "y"], game_after([]))
     == [commands.Mistake.unknown.message]
 }
 
 test "any other line after a warning is read as usual" {
-  line = each("hint", "dance", "cut 4 2", "pass", "quit")
+  line = each("hint", "guess", "dance", "cut 4 2", "pass", "quit")
   game = game_after([:tap(1), :pass])
   expect reply(["cut 5 2", line], game) == reply([line], game)
 }
@@ -88,8 +88,9 @@ test "a yes after two warnings makes just the second cut" {
     == "You shave 2 layers off ring 5: a ribbon of 2."
 }
 
-test "help, a hint, a look and a warning cost no turn, and tell the computer nothing" {
-  session = session_after([each("help", "hint", "look", "", "cut 5 2")], samples.sample_layout)
+test "help, a hint, a guess, a look and a warning cost no turn, and tell the computer nothing" {
+  line = each("help", "hint", "guess", "look", "", "cut 5 2")
+  session = session_after([line], samples.sample_layout)
   expect session.game == game_after([]) and session.hunches == Hunches()
 }
 
@@ -119,7 +120,7 @@ test "I'm told where the computer tapped, and no more" {
 
 test "moving the spots that nobody tapped changes nothing that's printed" {
   set_time_limit(120s)
-  lines: List<Str> = ["tap 3", "hint", "cut 1 2", "cut 7 3", "n", "cut 1 1"]
+  lines: List<Str> = ["tap 3", "hint", "cut 1 2", "cut 7 3", "n", "cut 1 1", "guess"]
   real = session_after(lines, samples.sample_layout)
   expect not real.is_over()
 
@@ -132,8 +133,8 @@ test "moving the spots that nobody tapped changes nothing that's printed" {
   }
 }
 
-test "what the computer's taps found shows in no drawing, hint or warning" {
-  line = each("look", "hint", "cut 4 2", "cut 5 2", "quit")
+test "what the computer's taps found shows in no drawing, hint, guess or warning" {
+  line = each("look", "hint", "guess", "cut 4 2", "cut 5 2", "quit")
   computers_taps: List<Move> = [:pass, :tap(3), :pass, :tap(4)]
   expect reply([line], game_after(computers_taps, [0, 0, 3, 0, 4, 0, 2, 0]))
     == reply([line], game_after(computers_taps, [0, 2, 0, 4, 0, 3, 0, 0]))
@@ -286,6 +287,26 @@ test "the guesses at the end come from my cuts, even for an apprentice" {
   output = session_after(lines, samples.sample_layout, :apprentice).output
   ring_5 = output.first_where(line => line.starts_with(" 5 ") and line.ends_with("%")) else ""
   expect ring_5.trim_suffix("%").words().last()?.to_int() is some(percent) and 43 < percent < 100
+}
+
+test "a guess leaves out a tap of the computer's whose answer I don't know" {
+  expect reply(["guess"], game_after([:pass, :tap(each(3, 4))])) == [
+    "How likely each ring is to be soft, as the computer reads your play:",
+    "1: 0%  2: 43%  3: 43%  4: 43%  5: 43%  6: 43%  7: 43%  8: 43%",
+  ]
+}
+
+test "a guess counts the computer's tap of a ring that I've tapped too" {
+  expect reply(["guess"], game_after([:tap(4), :tap(4)]))[1]
+    == "1: 0%  2: 33%  3: 33%  4: 33%  5: 100%  6: 33%  7: 33%  8: 33%"
+  expect reply(["guess"], game_after([:tap(3), :tap(3)]))[1]
+    == "1: 0%  2: 50%  3: 50%  4: 0%  5: 50%  6: 50%  7: 50%  8: 50%"
+}
+
+test "a guess counts the computer's taps of rings that I've worked out" {
+  // I've found all three spots, so the computer's rings have to be firm.
+  game = game_after([:tap(2), :tap(1), :tap(4), :tap(3), :tap(6), :tap(5)])
+  expect reply(["guess"], game)[1] == "1: 0%  2: 0%  3: 75%  4: 0%  5: 75%  6: 0%  7: 75%  8: 75%"
 }
 
 fn session_after(lines: [Str], layout: Layout, skill: Skill = :master) -> Session {

@@ -95,6 +95,21 @@ pub fn View.least_softness(self, ring: Ring) -> Softness {
   firmest[ring]
 }
 
+// What this potter can tell of their rival's view. It leaves out each of the rival's taps whose
+// answer they don't know, so nothing that's worked out from it can give that answer away.
+pub fn View.known_part_of(self, rival: Potter) -> View {
+  proved require @is_consistent()
+
+  var found: [Softness?; ring_count] = [none; ring_count]
+  for ring in 0..ring_count {
+    if @board.has_tapped(rival, ring) and @least_softness(ring) == @worst_softness(ring) {
+      found[ring] = @worst_softness(ring)
+    }
+  }
+
+  View { board: @board, found }
+}
+
 // Whether any cut has a chance. If one has, so has a single layer off its top ring.
 pub fn View.may_spare_a_layer(self) -> Bool {
   proved require @is_consistent()

@@ -3,7 +3,8 @@ import ./card { Bowl, Card, Length, Outcome }
 import ./commands
 import ./game { Board, Move, Refusal }
 import ./habits
-import ./pot { Cut, Ring, Softness, Wall }
+import ./hunches { Hunches }
+import ./pot { Cut, Ring, Softness, Wall, ring_count }
 import ./profile
 import ./view { Risk, View }
 
@@ -33,6 +34,7 @@ pub const help = """
     tap 5       learn whether ring 5 has a soft spot
     pass        after two passes in a row, the most clay wins
     hint        name the biggest cut that you know is safe
+    guess       see what the computer makes of your play
     look        draw the bowl again
     quit        leave the game
   c, t, p, l and q are short for those.
@@ -104,6 +106,19 @@ pub fn hint(view: View) -> Text {
   } else {
     "The bowl can't spare another layer, so it's time to pass."
   }
+}
+
+// `view` is the person's. The computer's own would give away what its taps found.
+pub fn guesses(view: View, hunches: Hunches) -> List<Text> {
+  proved require view.is_consistent()
+
+  known = view.known_part_of(:computer)
+  var figures = List<Text>()
+  for ring in 0..ring_count {
+    figures.push("{ring + 1}: {profile.percent(hunches.chance_of_soft_spot(known, ring))}")
+  }
+
+  ["How likely each ring is to be soft, as the computer reads your play:", figures.join("  ")]
 }
 
 pub fn warning(risk: Risk) -> Text {
