@@ -324,3 +324,77 @@ test "the number that's printed plays the same match again" with scenarios {
     expect run_command("--match 2 --easy --pot {number}", input: "pass\npass\nnext\n") == first
   })
 }
+
+const guess_heading = "How likely each ring is to be soft, as the computer reads your play:\n"
+
+const first_guess =
+  guess_heading + "1: 0%  2: 43%  3: 43%  4: 43%  5: 43%  6: 43%  7: 43%  8: 43%\n"
+
+const bluffed_guess =
+  guess_heading + "1: 0%  2: 65%  3: 39%  4: 39%  5: 39%  6: 39%  7: 39%  8: 39%\n"
+
+const unknown_reply = "Try cut 2-4 1, tap 5, pass, hint, look, help or quit.\n"
+
+// Returns what's printed after each prompt for a move, up to the report of the next move or the
+// farewell.
+fn replies(options: Str, input: Str) -> List<Text> {
+  played = run_command(options, input: input)
+  expect played.exit_code == 0
+  played.stdout.split_text("Your move?\n")
+    .list()[1..]
+    .map(rest => "{rest.cut_text("You shave ").0.cut_text("You tap ").0.cut_text("You leave ").0}")
+}
+
+test "guess shows a bluff at work" with scenarios {
+  with_program(() => {
+    expect replies("--pot 59", "guess\ntap 2\nguess\ncut 1 1\nguess\nguess\n")
+      == [first_guess, first_guess, bluffed_guess + bluffed_guess]
+  })
+}
+
+test "guess has no short form, and follows hint in the help" with scenarios {
+  with_program(() => {
+    expect replies("--pot 7", " GUESS \nguess 3\ng\nhelp\n")
+      == [first_guess + unknown_reply + unknown_reply + wording.help + "\n"]
+    expect wording.help.contains(
+      "you know is safe\n  guess       see what the computer makes of your play\n  look "
+    )
+  })
+}
+
+test "guess drops a risky cut" with scenarios {
+  with_program(() => {
+    warning = "That cut is sure to collapse the bowl. Cut anyway? (y/n)\n"
+    expect replies("--pot 3 --easy --second", "cut 6-8 8\nguess\ny\nguess\n")
+      == [warning + first_guess + unknown_reply + first_guess]
+  })
+}
+
+test "guess counts the loads that the bowl has held" with scenarios {
+  with_program(() => {
+    expect replies("--pot 1 --easy", "cut 7 3\ny\nguess\n") == [
+      "The wall trembles: 3 chances in 7 of a collapse. Cut anyway? (y/n)\n",
+      guess_heading + "1: 0%  2: 50%  3: 50%  4: 50%  5: 50%  6: 50%  7: 0%  8: 50%\n",
+    ]
+  })
+}
+
+test "guess works against a journeyman" with scenarios {
+  with_program(() => {
+    expect replies("--pot 2 --medium --second", "guess\ncut 1 1\nguess\n")
+      == [first_guess, first_guess]
+  })
+}
+
+test "in a match, guess is about the bowl on the wheel, and ? helps between bowls" with scenarios {
+  with_program(() => {
+    input = "tap 2\ncut 1 1\nguess\ncut 6-8 8\ny\nguess\n?\nnext\nguess\n"
+    warning = "That cut is sure to collapse the bowl. Cut anyway? (y/n)\n"
+    expect replies("--match 2 --pot 59", input) == ["", "", bluffed_guess + warning, first_guess]
+
+    prompt = "Type next for bowl 2 of 2, or quit.\n"
+    help = "{wording.help}\n{wording.match_help}\n"
+    expect run_command("--match 2 --pot 59", input: input).stdout
+      .contains("computer 10.\n{prompt}{prompt}{help}{prompt}\nBowl 2 of 2, pot 60\n")
+  })
+}
