@@ -64,6 +64,12 @@ pub fn Session.answer(edit self, line: Str) {
     @output == old @output + free_reply((old @game).view(:person), old @hunches, old @gamble, line)
   }
 
+  // Asking for a guess only prints it and drops a risky cut, so the game goes on as it would have.
+  claim if commands.parse returned :guess {
+    identical(self, Session { ..old self, gamble: none, output: @output })
+      and @output == old @output + wording.guesses((old @game).view(:person), old @hunches)
+  }
+
   gamble = @gamble.take()
   command = commands.parse(line) catch mistake {
     @say(mistake.message)

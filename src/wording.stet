@@ -111,6 +111,9 @@ pub fn hint(view: View) -> Text {
 // `view` is the person's. The computer's own would give away what its taps found.
 pub fn guesses(view: View, hunches: Hunches) -> List<Text> {
   proved require view.is_consistent()
+  claim before Hunches.chance_of_soft_spot(asked, seen, _) {
+    identical(asked, hunches) and seen == view.known_part_of(:computer)
+  }
 
   known = view.known_part_of(:computer)
   var figures = List<Text>()

@@ -66,6 +66,22 @@ pub proof fn worst_softness_is_exact(game: Game, potter: Potter, ring: Ring) {
   prove seen.is_possible(seen.at_its_worst(game.layout, ring))
 }
 
+// `guess` counts a rival's tap, with its true answer, just when the potter is already sure of that
+// answer. So if they're sure of them all, it works from the rival's own view.
+pub proof fn known_taps_are_exact(game: Game, potter: Potter, ring: Ring) {
+  spec seen = game.view(potter)
+  spec known = seen.known_part_of(potter.rival())
+  spec is_sure = every layout: Layout {
+    if seen.is_possible(layout) { layout[ring] == game.layout[ring] }
+  }
+
+  claim known.board == game.board
+  claim known.found[ring] == if is_sure { game.view(potter.rival()).found[ring] } else { none }
+
+  truth_is_possible(game, potter)
+  worst_softness_is_exact(game, potter, ring)
+}
+
 // There are no false alarms.
 pub proof fn unsafe_cuts_could_collapse(game: Game, potter: Potter, cut: Cut, trimmed: Wall) {
   spec seen = game.view(potter)
