@@ -144,6 +144,34 @@ test "each bowl prints what a single game does, and the card follows from the ve
   }
 }
 
+test "however often I ask for a guess, the same moves give the same match" (
+  first_pot: u64,
+  first: Potter,
+  steps: List<Step>,
+) {
+  set_time_limit(120s)
+  var quiet = Match(2, first_pot, first, :apprentice), asking = copy quiet, at = 0
+  expect asking.take_output() == quiet.take_output()
+  while not quiet.is_over() {
+    line = if quiet.session is some(session) {
+      next_line(session.board(), steps, at)
+    } else {
+      "next"
+    }
+
+    // A guess just before a yes would drop the cut that's waiting for it.
+    if line != "y" {
+      for _ in 0..at % 3 { asking.answer("guess") }
+      _ = asking.take_output()
+    }
+
+    quiet.answer(line)
+    asking.answer(line)
+    expect asking.take_output() == quiet.take_output()
+    at += 1
+  }
+}
+
 test "every bowl is played against the rival that was asked for" {
   set_time_limit(120s)
   skill = each(Skill.all)

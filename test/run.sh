@@ -40,6 +40,19 @@ check_output
 expect_text '^Bowls: you 0, computer 6, drawn 0\. '
 expect_text '^The computer wins the match\.$'
 
+# Against each rival, a thousand guesses before each move add their own lines and change no other.
+for rival in --easy --medium ''; do
+  printf '%s\n' 'tap 2' 'cut 1 1' 'tap 5' pass pass > moves
+  "$PROGRAM" --pot 59 $rival < moves > quiet
+  while read -r move; do
+    yes guess | head -n 1000
+    echo "$move"
+  done < moves | "$PROGRAM" --pot 59 $rival > out
+  check_output
+  expect_text '^1: 0%  2: 43%  '
+  grep -vE '^(How likely each ring|1: 0%)' out | cmp - quiet
+done
+
 # A folder can't be read as input.
 code=0
 "$PROGRAM" --pot 1 < . > /dev/null 2> out || code=$?
