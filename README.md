@@ -20,13 +20,21 @@ soft spots, of 2, 3 and 4 layers, which hold up nothing.
 | `cut 2-4 1`, `cut 6 2` | shave that many layers off each of up to 3 neighboring rings |
 | `tap 5` | spend your turn to learn how soft a ring is. Your rival sees only where you tapped |
 | `pass` | do nothing. After two passes in a row, the most clay wins |
+| `guess` | see what the computer makes of your play. It costs no turn |
 | `hint`, `look`, `help`, `quit` | name your biggest safe cut, draw the bowl, read the rules or leave |
 
 If a cut might collapse the bowl, you're given the odds and asked first. The game ends with a profile
 that shows the soft spots, what the computer had guessed, and any collapse.
 
 The computer watches what you cut after you tap, and what you leave. Shy away from a ring that you
-know is firm, and it may believe that the ring is soft.
+know is firm, and it may believe that the ring is soft. `guess` shows whether that's working. On
+pot 59, after `tap 2` and `cut 1 1`:
+
+    How likely each ring is to be soft, as the computer reads your play:
+    1: 0%  2: 65%  3: 39%  4: 39%  5: 39%  6: 39%  7: 39%  8: 39%
+
+It won't tell you what the computer's own taps found. A ring that's marked `C` counts as untapped
+until you know just how soft it is, so the computer may know better than `guess` shows.
 
 ## A match
 `--match N` plays up to N bowls, from 2 to 10, on pots with consecutive numbers. You take turns to
@@ -53,6 +61,7 @@ the even ones.
 - The two scores and the clay in the bowl always add up to the starting amount.
 - A cut takes just the layers that it names, and its potter scores them all. A refused move leaves
   the game as it was, and so does any other line that costs no turn.
+- `guess` only prints its reply, and drops a risky cut that's waiting. It changes nothing else.
 - The bowl collapses exactly when a ring carries more than its strength allows, and whoever made
   that cut loses. Otherwise two passes in a row finish it, and the most clay wins.
 - A line that spends your turn makes just the move that it was read as, and then the computer makes
@@ -68,7 +77,10 @@ the even ones.
   It makes the move that it chose. The hunches are given each of your moves, with only what both
   potters see, and nothing else changes them.
 - The bowl that's drawn for your turn comes from your view alone. So does the reply to any line that
-  costs no turn, such as a hint, a warning, a refusal or `quit`.
+  costs no turn, such as a hint, a warning, a refusal or `quit`, except that `guess` uses the hunches
+  too.
+- `guess` counts a tap of the computer's, with its true answer, just when that ring is equally soft
+  in every layout that you can't rule out.
 - While the game is on, all else that a turn prints comes from the two moves and your view.
 
 **The advice**
@@ -103,5 +115,6 @@ The proofs stop at the numbers and the moves: they don't cover how those are rea
 - That a hint with no safe cut to name offers a tap or a gamble just when some cut could stand.
 - That the odds are fair: each layout is counted once, and is thrown about as often as any other.
 - How the computer's hunches change, and how well it guesses and plays, including the 54 above.
+- Turning the hunches into percentages, for `guess` and at the end.
 - That the options start the match that was asked for, the replies between bowls, and the card's
   lines. Generated matches check its totals against the verdicts and scores of single games.
