@@ -57,10 +57,15 @@ Someone who plays as the apprentice does wins 54 of pots 0 to 199 against the jo
 the even ones.
 
 ## What's proved
+The proofs cover the moves and the numbers. Reading what you type, and putting the answers into
+words and drawings, are only tested. Below, a *layout* is one way that the soft spots could lie, and
+the computer's *hunches* are how likely it thinks each layout is, from your play.
+
 **The rules**
 - The two scores and the clay in the bowl always add up to the starting amount.
-- A cut takes just the layers that it names, and its potter scores them all. A refused move leaves
-  the game as it was, and so does any other line that costs no turn.
+- A cut takes just the layers that it names, and its potter scores them all.
+- A refused move, or any other line that costs no turn, leaves the bowl, the scores, the taps and
+  the hunches as they were.
 - `guess` only prints its reply, and drops a risky cut that's waiting. It changes nothing else.
 - The bowl collapses exactly when a ring carries more than its strength allows, and whoever made
   that cut loses. Otherwise two passes in a row finish it, and the most clay wins.
@@ -68,53 +73,54 @@ the even ones.
   one move if the game is still on.
 - A new bowl stands wherever its soft spots are, no game has an endless run of moves, and the
   computer always comes to a decision.
-- No input makes the program panic. A line that's too long to fit in memory can still end it.
+- No input crashes the program, except a line that's too long to fit in memory.
 
 **Who knows what**
-- A potter's view has the softness of just the rings that they have tapped. While the bowl stands,
-  moving the other spots would change nothing in that view.
-- The computer's moves, and its guesses at the end, are worked out from its own view and hunches.
-  It makes the move that it chose. The hunches are given each of your moves, with only what both
-  potters see, and nothing else changes them.
-- The bowl that's drawn for your turn comes from your view alone. So does the reply to any line that
-  costs no turn, such as a hint, a warning, a refusal or `quit`, except that `guess` uses the hunches
-  too.
-- `guess` counts a tap of the computer's, with its true answer, just when that ring is equally soft
-  in every layout that you can't rule out.
-- While the game is on, all else that a turn prints comes from the two moves and your view.
+- Each potter is told the softness of just the rings that they have tapped. While the bowl stands,
+  moving the other spots would change nothing that they're told about it.
+- The computer chooses its move from what it's been told and from its hunches, and makes that move.
+- Only your moves change its hunches. It watches each one, and sees only what you both see.
+- While the game is on, the drawings, hints, warnings and other replies come only from what you've
+  been told and from the moves. `guess` uses the hunches too.
+- `guess` counts what a tap of the computer's found just when you can already tell exactly how soft
+  that ring is.
 
 **The advice**
-- The real layout of the soft spots always counts as possible. Another is ruled out just when one of
-  your own taps contradicts it, or the bowl has held a load that it couldn't have.
+- The real layout always counts as possible. Another is ruled out just when one of your own taps
+  contradicts it, or the bowl has held a load that it couldn't have.
 - A cut is judged safe exactly when it can be made and the bowl would stand in every possible
   layout. Any other cut is refused, or made only by a yes on the line after its warning.
 - The odds count the possible layouts, and those in which the cut would collapse the bowl.
-- If any cut is safe, the hint is a safe cut, and no safe cut is bigger.
+- If any cut is safe, the search behind `hint` finds a safe cut, and no safe cut is bigger.
 - Each ring's deepest safe cut, and the least and the most that it could be soft, are exact. These
   are the numbers behind `safe`, `~`, `?` and `+`.
-- The computer only chooses moves that are allowed, and with `--easy` or `--medium` only safe cuts.
+- The computer only chooses moves that are allowed. The apprentice and the journeyman only choose
+  safe cuts.
 
 **A match**
-- Each bowl starts as a new single game on its pot, against the same rival, with the potters taking
-  turns to start. It's given nothing that was learned in an earlier bowl.
+- Each bowl starts as a new single game on its pot, against the same rival. Nothing that was learned
+  in an earlier bowl carries over.
 - During a bowl, `score`, `next` and `help` only reply, and drop a risky cut that's waiting. Any other
   line does and prints just what it would in that single game, before the match adds its own lines.
 - Between bowls, only `next` starts a bowl, and no other line changes the card.
 - A bowl goes on the card once, when it's finished, and counts as one win or one draw. Its potters
   keep what they scored, except that whoever collapsed it keeps none.
 - Unless you leave, the match ends just after its last bowl, or once a lead in bowls is more than
-  the bowls left. The winner that's announced has the most bowls on the card, or else the most clay.
+  the bowls left. The card's totals decide it: most bowls wins, and then most clay kept. Adding up
+  each potter's totals is only tested.
 - Stopping early never changes the winner, however the other bowls would have gone.
-
-The proofs stop at the numbers and the moves: they don't cover how those are read or written out.
 
 ## What's only tested
 - Reading commands and options, the exit codes, the wording and the drawings. Generated games check
   each `~`, `?`, `+`, column of numbers, hint and warning against a plain model of what you can work
   out.
+- That you get the pot, the rival and the match that you asked for.
+- That the right potter starts. In a match, you take turns.
+- The profile at the end of a bowl, including that its guesses use only what the computer knew.
+- That the verdict of a bowl or a match names the potter who won.
 - That a hint with no safe cut to name offers a tap or a gamble just when some cut could stand.
 - That the odds are fair: each layout is counted once, and is thrown about as often as any other.
 - How the computer's hunches change, and how well it guesses and plays, including the 54 above.
 - Turning the hunches into percentages, for `guess` and at the end.
-- That the options start the match that was asked for, the replies between bowls, and the card's
-  lines. Generated matches check its totals against the verdicts and scores of single games.
+- The replies between bowls, and the card's lines and totals. Generated matches check the totals
+  against the verdicts and scores of single games.
