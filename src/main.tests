@@ -398,3 +398,14 @@ test "in a match, guess is about the bowl on the wheel, and ? helps between bowl
       .contains("computer 10.\n{prompt}{prompt}{help}{prompt}\nBowl 2 of 2, pot 60\n")
   })
 }
+
+const caution = "The computer has tapped a ring that this could break, so the odds may be worse.\n"
+
+test "the odds come with a caution if a ring that the computer tapped could break" with scenarios {
+  with_program(() => {
+    odds = "The wall trembles: 1 chance in 6 of a collapse. Cut anyway? (y/n)\n"
+    sure = "That cut is sure to collapse the bowl. Cut anyway? (y/n)\n"
+    expect replies("--pot 379 --second", "cut 6-8 2\ncut 6 3\ncut 5-7 1\nn\ncut 5 4\ncut 5 1\ny\n")
+      == ["", "{odds}{caution}{odds}You lift the tool. ", "{sure}{caution}{odds}"]
+  })
+}
