@@ -32,13 +32,26 @@ fn standing(rings: PerRing, layouts: [PerRing]) -> Notebook {
 }
 
 fn holds_up(rings: PerRing, layout: PerRing) -> Bool {
-  every ring in 1..8 { rings[..ring].sum() <= 5 * (rings[ring] - layout[ring]) }
+  every ring in 1..8 { ring_holds(rings, layout, ring) }
+}
+
+fn ring_holds(rings: PerRing, layout: PerRing, ring: Int) -> Bool {
+  rings[..ring].sum() <= 5 * (rings[ring] - layout[ring])
+}
+
+fn Notebook.rings_after(self, cut: Cut) -> PerRing {
+  var rings = @rings
+  for ring in cut.top..=cut.bottom { rings[ring] -= cut.depth }
+  rings
+}
+
+pub fn Notebook.could_break(self, cut: Cut, ring: Int) -> Bool {
+  @layouts.any(layout => not ring_holds(@rings_after(cut), layout, ring))
 }
 
 // Keeps the layouts in which the cut can be made and the pot still stands.
 pub fn Notebook.after(self, cut: Cut) -> Notebook {
-  var rings = @rings
-  for ring in cut.top..=cut.bottom { rings[ring] -= cut.depth }
+  rings = @rings_after(cut)
   standing(rings, if rings.all(thickness => thickness >= 1) { @layouts } else { [] })
 }
 

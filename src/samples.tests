@@ -1,6 +1,7 @@
 // A pot for tests to play on.
 import ./card { Bowl, Card, Length }
 import ./game { Board, Game, Move, Potter }
+import ./notebook { Notebook }
 import ./pot { Cut, Layout, Ring, Thickness, Wall }
 
 pub const sample_wall = Wall { rings: [4, 6, 7, 9, 11, 13, 15, 18] }
@@ -33,14 +34,24 @@ pub fn Step.move(self) -> Move {
 
 // Reaches the middle of a game, by playing those steps that are allowed and don't end it.
 pub fn game_in_progress(number: LayoutNumber, steps: [Step]) -> Game {
-  var game = Game(sample_wall, pot.all_layouts[number], :person)
+  game_and_notebook(number, steps).0
+}
+
+// Returns that game with what the person can work out in it.
+pub fn game_and_notebook(number: LayoutNumber, steps: [Step]) -> (Game, Notebook) {
+  layout = pot.all_layouts[number]
+  var game = Game(sample_wall, layout, :person), notebook = Notebook(sample_wall)
   for step in steps {
     var next = game
     next.play(step.move()) catch _ { continue }
-    if not next.board.is_over() { game = next }
+    if next.board.is_over() { continue }
+
+    if step.move() is :cut(cut) { notebook = notebook.after(cut) }
+    if step is :tap(ring) and game.board.turn is :person { notebook.hear(ring, layout[ring]) }
+    game = next
   }
 
-  game
+  (game, notebook)
 }
 
 // A bowl that went to the kiln with these scores.

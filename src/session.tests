@@ -161,6 +161,18 @@ fn read_along(edit session: Session, edit notebook: Notebook) {
   }
 }
 
+fn due_warning(board: Board, notebook: Notebook, cut: Cut) -> List<Text> {
+  possible = notebook.layouts.size
+  fatal = possible - notebook.after(cut).layouts.size
+  odds = wording.warning(Risk { fatal, possible })
+  could_break_tapped = any ring in 0..8 {
+    board.has_tapped(:computer, ring) and notebook.could_break(cut, ring)
+  }
+
+  if fatal == possible or not could_break_tapped { return [odds] }
+  ["The computer has tapped a ring that this could break, so the odds may be worse.", odds]
+}
+
 // Types the cut, and checks any warning. It goes ahead if the bowl will stand, to make games long.
 fn try_cut(edit session: Session, notebook: Notebook, cut: Cut, layout: Layout) {
   wall = session.game.board.wall
@@ -170,9 +182,7 @@ fn try_cut(edit session: Session, notebook: Notebook, cut: Cut, layout: Layout) 
   } else if notebook.is_safe(cut) {
     expect session.output[0].starts_with("You shave ")
   } else {
-    possible = notebook.layouts.size
-    fatal = possible - notebook.after(cut).layouts.size
-    expect session.output == [wording.warning(Risk { fatal, possible })]
+    expect session.output == due_warning(session.game.board, notebook, cut)
     session.answer(if wall.survives(cut, layout) { "y" } else { "n" })
   }
 }
@@ -198,6 +208,21 @@ test "each drawing and warning follows from my taps and the cuts that were annou
     }
 
     read_along(edit session, edit notebook)
+  }
+}
+
+test "wherever the computer has tapped, I'm cautioned just when such a ring could break" (
+  number: LayoutNumber,
+  steps: List<Step>,
+  tries: [Step; 20],
+) {
+  (game, notebook) = samples.game_and_notebook(number, steps)
+  if game.board.turn is :computer { return }
+
+  for step in tries {
+    :cut(cut) = step.move() else continue
+    if game.board.wall.trimmed(cut) is none or notebook.is_safe(cut) { continue }
+    expect reply([commands.spell(cut)], game) == due_warning(game.board, notebook, cut)
   }
 }
 
