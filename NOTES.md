@@ -30,6 +30,8 @@
 - Equal scores are a draw.
 - The odds on a risky cut treat every layout that the player can't rule out as equally likely. Only
   a yes on the very next line makes the cut. Any other line drops it, and is then read as usual.
+- The odds follow a caution if the cut overloads a ring marked `C` in any of those layouts, even if
+  a higher ring would fold first. A cut that's sure to collapse the bowl gets no caution.
 - A layer is drawn as `~` if it's soft in every layout that the player can't rule out, even in an
   untapped ring, and as `?` if it's soft in only some. A ring has a `+` just when it has a `?`.
 - With no safe cut, the hint offers a tap or a gamble only if some cut could stand. Otherwise it

@@ -26,6 +26,9 @@ soft spots, of 2, 3 and 4 layers, which hold up nothing.
 If a cut might collapse the bowl, you're given the odds and asked first. The game ends with a profile
 that shows the soft spots, what the computer had guessed, and any collapse.
 
+The odds ignore how the computer has played, and a ring that it has tapped and then left alone is
+often soft. So if the cut could break a ring that's marked `C`, you're told that they may be worse.
+
 The computer watches what you cut after you tap, and what you leave. Shy away from a ring that you
 know is firm, and it may believe that the ring is soft. `guess` shows whether that's working. On
 pot 59, after `tap 2` and `cut 1 1`:
@@ -91,6 +94,8 @@ the computer's *hunches* are how likely it thinks each layout is, from your play
 - A cut is judged safe exactly when it can be made and the bowl would stand in every possible
   layout. Any other cut is refused, or made only by a yes on the line after its warning.
 - The odds count the possible layouts, and those in which the cut would collapse the bowl.
+- A cut is judged able to break a ring exactly when it would overload that ring in a possible layout.
+  That you're then cautioned, if the ring is marked `C`, is only tested.
 - If any cut is safe, the search behind `hint` finds a safe cut, and no safe cut is bigger.
 - Each ring's deepest safe cut, and the least and the most that it could be soft, are exact. These
   are the numbers behind `safe`, `~`, `?` and `+`.

@@ -120,9 +120,7 @@ fn Session.consider(edit self, cut: Cut) {
   spec known = (old @game).view(:person)
   claim (Session.play_for_person never called) == is_risky(known, cut)
   claim if is_risky(known, cut) {
-    @game == old @game
-      and @gamble == cut
-      and @output == old @output + [wording.warning(known.risk(cut))]
+    @game == old @game and @gamble == cut and @output == old @output + wording.warning(known, cut)
   } else {
     @gamble == old @gamble
   }
@@ -130,7 +128,7 @@ fn Session.consider(edit self, cut: Cut) {
   view = @game.view(:person)
   if view.board.wall.trimmed(cut) is not none and not view.is_safe(cut) {
     @gamble = cut
-    @say(wording.warning(view.risk(cut)))
+    @output += wording.warning(view, cut)
   } else {
     @play_for_person(:cut(cut))
   }

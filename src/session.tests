@@ -164,7 +164,7 @@ fn read_along(edit session: Session, edit notebook: Notebook) {
 fn due_warning(board: Board, notebook: Notebook, cut: Cut) -> List<Text> {
   possible = notebook.layouts.size
   fatal = possible - notebook.after(cut).layouts.size
-  odds = wording.warning(Risk { fatal, possible })
+  odds = wording.odds(Risk { fatal, possible })
   could_break_tapped = any ring in 0..8 {
     board.has_tapped(:computer, ring) and notebook.could_break(cut, ring)
   }

@@ -117,6 +117,12 @@ pub fn View.may_spare_a_layer(self) -> Bool {
   any ring in 0..ring_count { @board.wall.spare(ring) > @least_softness(ring) }
 }
 
+// Whether the cut could overload this ring, whatever it does to the others.
+pub fn View.could_break(self, cut: Cut, ring: Ring) -> Bool {
+  @board.wall.trimmed(cut) is some(wall)
+    and wall.load(ring) > wall.strength(ring, @worst_softness(ring))
+}
+
 // Of the `possible` ways that the soft spots could lie, `fatal` make the cut collapse the pot.
 pub data Risk { fatal: Size, possible: Size }
 

@@ -124,14 +124,27 @@ pub fn guesses(view: View, hunches: Hunches) -> List<Text> {
   ["How likely each ring is to be soft, as the computer reads your play:", figures.join("  ")]
 }
 
-pub fn warning(risk: Risk) -> Text {
+const caution = "The computer has tapped a ring that this could break, so the odds may be worse."
+
+// `view` is the person's, so the caution can't depend on what the computer's taps found.
+pub fn warning(view: View, cut: Cut) -> List<Text> {
+  risk = view.risk(cut)
+  could_break_tapped = any ring in 0..ring_count {
+    view.board.has_tapped(:computer, ring) and view.could_break(cut, ring)
+  }
+
+  if could_break_tapped and risk.fatal < risk.possible { return [caution, odds(risk)] }
+  [odds(risk)]
+}
+
+pub fn odds(risk: Risk) -> Text {
   if risk.fatal == risk.possible {
     return "That cut is sure to collapse the bowl. Cut anyway? (y/n)"
   }
 
   common = risk.fatal.gcd(risk.possible)
-  odds = "{(risk.fatal / common).with_noun("chance", "chances")} in {risk.possible / common}"
-  "The wall trembles: {odds} of a collapse. Cut anyway? (y/n)"
+  ratio = "{(risk.fatal / common).with_noun("chance", "chances")} in {risk.possible / common}"
+  "The wall trembles: {ratio} of a collapse. Cut anyway? (y/n)"
 }
 
 pub fn scores(board: Board) -> Text {

@@ -1,9 +1,9 @@
 import ./samples { card_of, collapsed, cut_move, fired, game_after }
 
 test "the odds are given in their lowest terms" {
-  expect warning(Risk { fatal: 90, possible: 210 })
+  expect odds(Risk { fatal: 90, possible: 210 })
     == "The wall trembles: 3 chances in 7 of a collapse. Cut anyway? (y/n)"
-  expect warning(Risk { fatal: 209, possible: 210 })
+  expect odds(Risk { fatal: 209, possible: 210 })
     == "The wall trembles: 209 chances in 210 of a collapse. Cut anyway? (y/n)"
 }
 

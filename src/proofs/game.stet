@@ -94,3 +94,16 @@ pub proof fn unsafe_cuts_could_collapse(game: Game, potter: Potter, cut: Cut, tr
     prove pot.is_overloaded(trimmed, seen.at_its_worst(game.layout, ring), ring)
   }
 }
+
+// A cut is said to put a ring at risk just when it overloads that ring in some possible layout.
+pub proof fn could_break_is_exact(game: Game, potter: Potter, cut: Cut, trimmed: Wall, ring: Ring) {
+  spec seen = game.view(potter)
+
+  require game.board.wall.trimmed(cut) == trimmed
+
+  claim seen.could_break(cut, ring) == any layout: Layout {
+    seen.is_possible(layout) and pot.is_overloaded(trimmed, layout, ring)
+  }
+
+  worst_softness_is_exact(game, potter, ring)
+}

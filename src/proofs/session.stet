@@ -8,7 +8,7 @@ spec fn free_reply(view: View, hunches: Hunches, gamble: Cut?, line: Str) -> Lis
 
   command = commands.parse(line) catch mistake { return [mistake.message] }
   match command {
-    :play(:cut(cut)) if is_risky(view, cut) => [wording.warning(view.risk(cut))]
+    :play(:cut(cut)) if is_risky(view, cut) => wording.warning(view, cut)
     :play(move) if view.board.refusal(move) is some(reason) => [wording.refusal(reason)]
     :look => turn_screen(view)
     :hint => [wording.hint(view)]
