@@ -409,3 +409,25 @@ test "the odds come with a caution if a ring that the computer tapped could brea
       == ["", "{odds}{caution}{odds}You lift the tool. ", "{sure}{caution}{odds}"]
   })
 }
+
+test "the master takes the last layer when that wins" with scenarios {
+  set_time_limit(120s)
+  with_program(() => {
+    input = "cut 1-2 3\ncut 7-8 3\ncut 8 2\ncut 1 2\ntap 6\ncut 6 4\ncut 5 1\ntap 2\ncut 2 4\n"
+      + "cut 8 3\ncut 4-5 1\ntap 4\ncut 6 1\ncut 4 2\ntap 5\npass\n"
+    lines = sentences(run_command("--pot 198", input: input).stdout).lines().last_items(8)
+    expect lines[0] == "The computer shaves 1 layer off ring 7: a ribbon of 1."
+    expect lines[7] == "The bowl goes to the kiln. The computer wins by 1."
+  })
+}
+
+test "the journeyman takes the last layer when that wins" with scenarios {
+  with_program(() => {
+    input = "cut 1-2 2\ncut 7-8 2\ncut 6-8 1\ntap 2\ncut 8 3\ncut 6 2\ncut 4 2\ncut 6-7 1\n"
+      + "tap 4\ncut 4-6 1\ntap 5\ncut 5 2\npass\n"
+    played = run_command("--pot 233 --medium --second", input: input)
+    lines = sentences(played.stdout).lines().last_items(8)
+    expect lines[0] == "The computer shaves 1 layer off ring 7: a ribbon of 1."
+    expect lines[7] == "The bowl goes to the kiln. The computer wins by 2."
+  })
+}
