@@ -2,10 +2,12 @@
 //
 // It rehearses each move on every pot that this one could be, with both potters playing carefully
 // from then on, and picks the move that it expects to regret least.
+part proofs/computer
+
 import ./game { Board, Game, Move, Potter }
 import ./habits
 import ./hunches { Guess, Hunches }
-import ./pot { Layout, ring_count }
+import ./pot { Cut, Layout, ring_count }
 import ./view { View }
 
 // A real game drifts from its rehearsal, by about this much clay for each move. Without this, a
@@ -21,10 +23,20 @@ pub type Skill = apprentice | journeyman | master
 
 // `view` belongs to the potter whose turn it is.
 pub fn choose(view: View, hunches: Hunches, skill: Skill = :master) -> Move uses nothing {
-  proved require view.board.is_in_play(), view.is_of(view.board.turn)
+  proved require view.board.is_in_play(), view.is_of(view.board.turn), view.is_consistent()
   claim terminates
   claim view.board.refusal(result) is none
   claim if skill is not :master and result is :cut(cut) { view.is_safe(cut) }
+
+  // Only an apprentice misses a winning last cut, unless a pass wins at once.
+  claim if view.board.wins_by_passing() { result is :pass }
+  claim every cut: Cut {
+    if skill is not :apprentice
+        and not view.board.wins_by_passing()
+        and is_winning_last_cut(view, cut) {
+      result is :cut(chosen) and is_winning_last_cut(view, chosen)
+    }
+  }
 
   if skill is :apprentice { return habits.careful_move(view) }
   if view.board.wins_by_passing() { return :pass }
