@@ -20,10 +20,11 @@
 9. The card counts each finished bowl once. The match ends just when its bowls have all been played
    or a lead in bowls is more than the bowls left, with the winner that the card shows.
 10. Asking changes nothing. However often I type `guess`, the same moves give the same game.
+11. Neither the master nor the journeyman misses a winning last cut, unless a pass wins at once.
 
 ## Other rules that a player would notice
 - The computer may reason from what both potters see, such as a thin ring that still stands. It may
-  also tap a ring whose softness it could have worked out.
+  also tap a ring whose softness it could have worked out, so long as rule 11 is kept.
 - The pot's number is shown at the start, though a second game on that pot would reveal its spots.
 - A cut has to leave at least 1 layer in each ring, and a potter can tap each ring only once. A line
   that's refused costs no turn.

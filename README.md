@@ -56,6 +56,10 @@ The default is a master, who looks ahead on every layout that the soft spots cou
 gamble. The journeyman of `--medium` looks ahead on only the three that it thinks likeliest, and
 makes only safe cuts. The apprentice of `--easy` makes only safe cuts too, and doesn't look ahead.
 
+A *winning last cut* is a safe cut that leaves the computer ahead, when it can tell beforehand that
+the bowl then couldn't spare another layer. The master and the journeyman always make one, unless a
+pass wins at once. They may still miss a longer win.
+
 Someone who plays as the apprentice does wins 54 of pots 0 to 199 against the journeyman, starting
 the even ones.
 
@@ -99,8 +103,12 @@ the computer's *hunches* are how likely it thinks each layout is, from your play
 - If any cut is safe, the search behind `hint` finds a safe cut, and no safe cut is bigger.
 - Each ring's deepest safe cut, and the least and the most that it could be soft, are exact. These
   are the numbers behind `safe`, `~`, `?` and `+`.
+
+**The rivals**
 - The computer only chooses moves that are allowed. The apprentice and the journeyman only choose
   safe cuts.
+- The computer passes whenever that wins at once. Otherwise the master and the journeyman make a
+  winning last cut whenever there is one.
 
 **A match**
 - Each bowl starts as a new single game on its pot, against the same rival. Nothing that was learned

@@ -40,6 +40,7 @@ pub fn choose(view: View, hunches: Hunches, skill: Skill = :master) -> Move uses
 
   if skill is :apprentice { return habits.careful_move(view) }
   if view.board.wins_by_passing() { return :pass }
+  if winning_last_cut(view) is some(cut) { return :cut(cut) }
 
   var guesses = hunches.guesses(view).sorted_by(guess => -guess.chance)
   if skill is :journeyman { guesses.truncate(journeymans_guesses) }
@@ -54,6 +55,27 @@ pub fn choose(view: View, hunches: Hunches, skill: Skill = :master) -> Move uses
   }
 
   best
+}
+
+// Returns a safe cut that leaves the computer ahead, with nothing more to cut. Rehearsals can miss
+// it, since the careful rival that they imagine would tap before taking a last layer.
+fn winning_last_cut(view: View) -> Cut? {
+  proved require view.board.is_in_play(), view.is_consistent()
+  claim if result is some(cut) { is_winning_last_cut(view, cut) } by {
+    if result is some(cut) { last_cuts_leave_it_bare(view, cut) }
+  }
+
+  claim every cut: Cut {
+    if is_winning_last_cut(view, cut) { result is not none }
+  } by {
+    if is_winning_last_cut(view, cut) { a_last_cut_is_the_biggest(view, cut) }
+    last_cuts_leave_it_bare(view, cut)
+  }
+
+  biggest = try habits.biggest_safe_cut(view)  // Any smaller cut leaves a layer to spare.
+  wall = try view.board.wall.trimmed(biggest)
+  is_ahead = view.board.lead(view.board.turn) + biggest.clay() > 0
+  if is_ahead and not view.may_spare_a_layer(wall) { biggest } else { none }
 }
 
 // The careful move comes first, so that it wins ties and sets a high bar for the others.

@@ -40,6 +40,47 @@ test "at its last chance, it gambles if it's behind and not if it's well ahead" 
 
 test "a journeyman doesn't gamble even then" { expect not gambles(last_chance(28), :journeyman) }
 
+// The wall that this cut leaves with just the layers that each ring needs.
+fn wall_before_last_cut(layout: Layout, cut: Cut) -> pot.Wall {
+  var wall = pot.Wall { rings: [1; ring_count] }
+  for ring in 1..ring_count {
+    wall.rings[ring] = wall.load(ring).ceil_div(5) + layout[ring]
+  }
+
+  for ring in cut.top..=cut.bottom { wall.rings[ring] += cut.depth }
+  wall
+}
+
+test "a winning last cut is made, and wins whatever I do next" (
+  number: LayoutNumber,
+  lasts: [Step; 10],
+  answers: List<Step>,
+) {
+  skill = each(Skill.journeyman, Skill.master)
+  layout = pot.all_layouts[number]
+  for last in lasts {
+    :cut(cut) = last.move() else continue
+    wall = wall_before_last_cut(layout, cut)
+    if wall.failing_ring(layout) is not none { continue }
+
+    // We both tap the three soft rings.
+    var game = Game(wall, layout, :computer)
+    for ring in 0..ring_count {
+      if layout[ring] == 0 { continue }
+      for _ in Potter.all { game.play(:tap(ring)) }
+    }
+
+    expect choose(game.view(:computer), Hunches(), skill) == :cut(cut)
+    game.play(:cut(cut))
+    for answer in answers + [:pass] {
+      game.play(answer.move()) catch _ { continue }
+      if not game.board.is_over() { game.play(choose(game.view(:computer), Hunches(), skill)) }
+    }
+
+    expect game.board.winner() == :computer
+  }
+}
+
 fn game_with_careful_person(seed: Int, skill: Skill) -> Board {
   var rng = random.new(seed), hunches = Hunches()
   var game = wheel.new_game(edit rng, Potter.all[seed % 2])

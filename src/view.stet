@@ -2,7 +2,7 @@
 part proofs/view
 
 import ./game { Board, Potter }
-import ./pot { Cut, Layout, Ring, Softness, ring_count }
+import ./pot { Cut, Layout, Ring, Softness, Wall, ring_count }
 
 // `found` has the softness of each ring that this potter has tapped.
 pub data View { board: Board, found: [Softness?; ring_count] }
@@ -110,11 +110,13 @@ pub fn View.known_part_of(self, rival: Potter) -> View {
   View { board: @board, found }
 }
 
-// Whether any cut has a chance. If one has, so has a single layer off its top ring.
-pub fn View.may_spare_a_layer(self) -> Bool {
+// Whether any cut in `wall` has a chance. If one has, so has a single layer off its top ring.
+// `wall` is the board's, or what a safe cut would leave of it.
+pub fn View.may_spare_a_layer(self, wall: Wall) -> Bool {
   proved require @is_consistent()
+  claim result == any layout: Layout { @is_possible(layout) and not pot.is_bare(wall, layout) }
 
-  any ring in 0..ring_count { @board.wall.spare(ring) > @least_softness(ring) }
+  any ring in 0..ring_count { wall.spare(ring) > @least_softness(ring) }
 }
 
 // Whether the cut could overload this ring, whatever it does to the others.

@@ -101,7 +101,7 @@ pub fn hint(view: View) -> Text {
 
   if habits.biggest_safe_cut(view) is some(cut) {
     "Your biggest safe ribbon is {cut.clay()}, by: {commands.spell(cut)}"
-  } else if view.may_spare_a_layer() {
+  } else if view.may_spare_a_layer(view.board.wall) {
     "No cut is sure to be safe. Tap, pass or take a chance."
   } else {
     "The bowl can't spare another layer, so it's time to pass."

@@ -60,3 +60,59 @@ pub proof fn shallower_cuts_survive(wall: Wall, layout: Layout, cut: Cut, depth:
     }
   }
 }
+
+// Whether each ring is down to the layers that it needs.
+pub spec fn is_bare(wall: Wall, layout: Layout) -> Bool {
+  every ring in 0..ring_count { wall.spare(ring) <= layout[ring] }
+}
+
+pub proof fn only_a_bare_wall_survives_no_cut(wall: Wall, layout: Layout) {
+  require stands(wall, layout), layout[0] == 0
+  claim if is_bare(wall, layout) {
+    every cut: Cut { not wall.survives(cut, layout) }
+  }
+
+  claim if not is_bare(wall, layout) {
+    any cut: Cut { wall.survives(cut, layout) }
+  }
+
+  prove every ring in 0..ring_count { layout[ring] <= wall.spare(ring) } by {
+    prove not is_overloaded(wall, layout, ring)
+    cases ring
+  }
+
+  prove every ring in 0..ring_count {
+    if wall.spare(ring) > layout[ring] {
+      wall.survives(Cut { top: ring, bottom: ring, depth: 1 }, layout)
+    }
+  } by {
+    spare_layers_can_go(wall, layout, Cut { top: ring, bottom: ring, depth: 1 })
+  }
+
+  prove every cut: Cut {
+    if is_bare(wall, layout) { not wall.survives(cut, layout) }
+  } by {
+    if is_bare(wall, layout) and wall.trimmed(cut) is some(after) {
+      prove after.load(cut.top) == wall.load(cut.top)
+      prove is_overloaded(after, layout, cut.top)
+    }
+  }
+}
+
+pub proof fn a_bare_wall_is_the_lightest(bare: Wall, other: Wall, layout: Layout) {
+  require is_bare(bare, layout), stands(other, layout), layout[0] == 0
+  claim other == bare or other.clay() > bare.clay()
+
+  no_ring_is_thinner(bare, other, layout, ring_count - 1)
+}
+
+// From the rim down, each ring carries at least the bare wall's load, so it needs as many layers.
+proof fn no_ring_is_thinner(bare: Wall, other: Wall, layout: Layout, last: Ring) {
+  require is_bare(bare, layout), stands(other, layout), layout[0] == 0
+  claim every ring in 0..=last { bare.rings[ring] <= other.rings[ring] }
+
+  if last > 0 { no_ring_is_thinner(bare, other, layout, last - 1) }
+  prove bare.load(last) <= other.load(last) by { cases last }
+  prove not is_overloaded(other, layout, last)
+  prove bare.rings[last] <= other.rings[last]
+}

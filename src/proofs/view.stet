@@ -30,3 +30,12 @@ fn swapped(layout: Layout, a: Ring, b: Ring) -> Layout {
   moved.swap(a, b)
   moved
 }
+
+pub proof fn View.safe_cut_stands(self, cut: Cut, layout: Layout) {
+  require @is_safe(cut), @is_possible(layout)
+  claim @board.wall.trimmed(cut) is some(wall) and pot.stands(wall, layout)
+
+  prove every ring in 0..ring_count { layout[ring] <= @worst_softness(ring) } by {
+    worst_is_no_firmer(self, layout, ring)
+  }
+}
