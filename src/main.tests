@@ -431,3 +431,19 @@ test "the journeyman takes the last layer when that wins" with scenarios {
     expect lines[7] == "The bowl goes to the kiln. The computer wins by 2."
   })
 }
+
+test "the master doesn't gamble while it's level" with scenarios {
+  with_program(() => {
+    expect run_command("--pot 158 --second").stdout.lines()[8]
+      == "The computer shaves 1 layer off rings 2-4: a ribbon of 3."
+  })
+}
+
+test "the master doesn't gamble while it's ahead" with scenarios {
+  with_program(() => {
+    lines =
+      sentences(run_command("--pot 506", input: "tap 7\ntap 6\n").stdout).lines().last_items(4)
+    expect lines[0] == "The computer shaves 3 layers off rings 7-8: a ribbon of 6."
+    expect lines[1..3] == ["Clay: you 0 + computer 11 + bowl 81 = 92.", "Your move?"]
+  })
+}
