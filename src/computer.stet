@@ -26,7 +26,12 @@ pub fn choose(view: View, hunches: Hunches, skill: Skill = :master) -> Move uses
   proved require view.board.is_in_play(), view.is_of(view.board.turn), view.is_consistent()
   claim terminates
   claim view.board.refusal(result) is none
-  claim if skill is not :master and result is :cut(cut) { view.is_safe(cut) }
+
+  // Only a master gambles, and only while it has scored less than its rival.
+  claim if result is :cut(cut) and not view.is_safe(cut) {
+    skill is :master
+      and view.board.score(view.board.turn) < view.board.score(view.board.turn.rival())
+  }
 
   // Only an apprentice misses a winning last cut, unless a pass wins at once.
   claim if view.board.wins_by_passing() { result is :pass }

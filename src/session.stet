@@ -175,6 +175,11 @@ fn Session.play_for_computer(edit self) {
   claim @game == played(old @game, chosen)
   claim @output == old @output + [wording.computers_move(chosen)]
 
+  // It never brings down a bowl in which it's level or ahead.
+  claim if @game.board.phase is :collapsed(_, _) {
+    (old @game.board).score(:computer) < (old @game.board).score(:person)
+  }
+
   move = computer.choose(@game.view(:computer), @hunches, @skill)
   prove @game.board.refusal(move) is none  // So the panic below can't happen.
   @game.play(move) catch _ { panic("the computer only chooses moves that are allowed") }
