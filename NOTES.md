@@ -21,6 +21,8 @@
    or a lead in bowls is more than the bowls left, with the winner that the card shows.
 10. Asking changes nothing. However often I type `guess`, the same moves give the same game.
 11. Neither the master nor the journeyman misses a winning last cut, unless a pass wins at once.
+12. The master makes a cut that it doesn't know is safe only while it has scored less than I have in
+    this bowl.
 
 ## Other rules that a player would notice
 - The computer may reason from what both potters see, such as a thin ring that still stands. It may

@@ -53,8 +53,9 @@ The card follows each bowl, and `score` shows it at any time. Type `next` for th
 
 ## The rivals
 The default is a master, who looks ahead on every layout that the soft spots could have, and may
-gamble. The journeyman of `--medium` looks ahead on only the three that it thinks likeliest, and
-makes only safe cuts. The apprentice of `--easy` makes only safe cuts too, and doesn't look ahead.
+gamble while it has scored less than you in the bowl. The journeyman of `--medium` looks ahead on
+only the three layouts that it thinks likeliest, and makes only safe cuts. The apprentice of `--easy`
+makes only safe cuts too, and doesn't look ahead.
 
 A *winning last cut* is a safe cut that leaves the computer ahead, when it can tell beforehand that
 the bowl then couldn't spare another layer. The master and the journeyman always make one, unless a
@@ -106,7 +107,8 @@ the computer's *hunches* are how likely it thinks each layout is, from your play
 
 **The rivals**
 - The computer only chooses moves that are allowed. The apprentice and the journeyman only choose
-  safe cuts.
+  safe cuts, and so does the master unless it has scored less than you in this bowl.
+- The computer never collapses a bowl in which it's level or ahead.
 - The computer passes whenever that wins at once. Otherwise the master and the journeyman make a
   winning last cut whenever there is one.
 

@@ -11,8 +11,8 @@ import ./pot { Cut, Layout, ring_count }
 import ./view { View }
 
 // A real game drifts from its rehearsal, by about this much clay for each move. Without this, a
-// small loss that's far off would look certain, and the computer would stake the pot on its first
-// cut.
+// small loss that's far off would look certain, and the computer would stake the pot as soon as it
+// fell behind.
 const drift_per_move = 0.5
 
 // A journeyman rehearses on just this many pots, the likeliest. More would make it stronger.
@@ -50,9 +50,10 @@ pub fn choose(view: View, hunches: Hunches, skill: Skill = :master) -> Move uses
   var guesses = hunches.guesses(view).sorted_by(guess => -guess.chance)
   if skill is :journeyman { guesses.truncate(journeymans_guesses) }
 
+  may_gamble = skill is :master and view.board.lead(view.board.turn) < 0
   var best: Move = :pass, least_regret = F64.infinity()
   for move in candidates(view) {
-    if skill is :journeyman and move is :cut(cut) and not view.is_safe(cut) { continue }
+    if not may_gamble and move is :cut(cut) and not view.is_safe(cut) { continue }
     if expected_regret(view.board, move, guesses, least_regret) is some(expected) {
       best = move
       least_regret = expected

@@ -33,9 +33,9 @@ fn last_chance(computer_score: Size) -> View {
   Game.suppose(board, [0, 0, 0, 0, 2, 0, 3, 4]).view(:computer)
 }
 
-test "at its last chance, it gambles if it's behind and not if it's well ahead" {
+test "at its last chance, it gambles if it's behind and not if it's level or ahead" {
   expect gambles(last_chance(28))
-  expect not gambles(last_chance(35))
+  expect not gambles(last_chance(each(29, 30, 35)))
 }
 
 test "a journeyman doesn't gamble even then" { expect not gambles(last_chance(28), :journeyman) }

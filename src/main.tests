@@ -215,6 +215,64 @@ test "level bowls go to the computer on clay" with scenarios {
   with_program(() => {
     expect_match(2, [
       Leg {
+        options: "--pot 428",
+        input: "cut 1 3\n",
+        after: """
+
+          Bowl 1, pot 428: you 3, computer 0. The computer collapsed it.
+          Bowls: you 1, computer 0, drawn 0. Kept: you 3, computer 0.
+          Type next for bowl 2 of 2, or quit.
+          """,
+      },
+      Leg {
+        options: "--pot 429 --second",
+        input: "cut 6-8 8\ny\n",
+        after: """
+
+          Bowl 1, pot 428: you 3, computer 0. The computer collapsed it.
+          Bowl 2, pot 429: you 0, computer 6. You collapsed it.
+          Bowls: you 1, computer 1, drawn 0. Kept: you 3, computer 6.
+          The computer wins the match on clay.
+          """,
+      },
+    ])
+  })
+}
+
+test "a match can be drawn" with scenarios {
+  set_time_limit(120s)
+  with_program(() => {
+    expect_match(2, [
+      Leg {
+        options: "--pot 150",
+        input: "cut 1 6\n",
+        after: """
+
+          Bowl 1, pot 150: you 6, computer 0. The computer collapsed it.
+          Bowls: you 1, computer 0, drawn 0. Kept: you 6, computer 0.
+          Type next for bowl 2 of 2, or quit.
+          """,
+      },
+      Leg {
+        options: "--pot 151 --second",
+        input: "cut 6-8 8\ny\n",
+        after: """
+
+          Bowl 1, pot 150: you 6, computer 0. The computer collapsed it.
+          Bowl 2, pot 151: you 0, computer 6. You collapsed it.
+          Bowls: you 1, computer 1, drawn 0. Kept: you 6, computer 6.
+          The match is a draw.
+          """,
+      },
+    ])
+  })
+}
+
+test "the master gambles when it's behind in the bowl, and not just in the match" with scenarios {
+  set_time_limit(120s)
+  with_program(() => {
+    expect_match(2, [
+      Leg {
         options: "--pot 310",
         input: "cut 1-2 3\n",
         after: """
@@ -230,16 +288,16 @@ test "level bowls go to the computer on clay" with scenarios {
         after: """
 
           Bowl 1, pot 310: you 6, computer 0. The computer collapsed it.
-          Bowl 2, pot 311: you 0, computer 9. You collapsed it.
-          Bowls: you 1, computer 1, drawn 0. Kept: you 6, computer 9.
-          The computer wins the match on clay.
+          Bowl 2, pot 311: you 0, computer 0. You collapsed it.
+          Bowls: you 1, computer 1, drawn 0. Kept: you 6, computer 0.
+          You win the match on clay!
           """,
       },
     ])
   })
 }
 
-test "a bowl can be over before my first move, and a match can be drawn" with scenarios {
+test "a bowl that the master starts is still standing for my first move" with scenarios {
   set_time_limit(120s)
   with_program(() => {
     expect_match(2, [
@@ -253,17 +311,7 @@ test "a bowl can be over before my first move, and a match can be drawn" with sc
           Type next for bowl 2 of 2, or quit.
           """,
       },
-      Leg {
-        options: "--pot 158 --second",
-        input: "",
-        after: """
-
-          Bowl 1, pot 157: you 0, computer 0. You collapsed it.
-          Bowl 2, pot 158: you 0, computer 0. The computer collapsed it.
-          Bowls: you 1, computer 1, drawn 0. Kept: you 0, computer 0.
-          The match is a draw.
-          """,
-      },
+      Leg { options: "--pot 158 --second", input: "", after: "You leave the match unfinished." },
     ])
   })
 }

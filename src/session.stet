@@ -182,6 +182,10 @@ fn Session.play_for_computer(edit self) {
 
   move = computer.choose(@game.view(:computer), @hunches, @skill)
   prove @game.board.refusal(move) is none  // So the panic below can't happen.
+  if move is :cut(cut) {
+    proof game.safe_cuts_stand(@game, :computer, cut)
+  }
+
   @game.play(move) catch _ { panic("the computer only chooses moves that are allowed") }
   @say(wording.computers_move(move))
 }
