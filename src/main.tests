@@ -495,3 +495,25 @@ test "the master doesn't gamble while it's ahead" with scenarios {
     expect lines[1..3] == ["Clay: you 0 + computer 11 + bowl 81 = 92.", "Your move?"]
   })
 }
+
+test "guess names a ring that it leaves out, though I know that it's soft" with scenarios {
+  set_time_limit(120s)
+  with_program(() => {
+    input = "cut 4-6 3\ncut 1 3\ntap 2\ntap 1\ncut 2 4\ncut 3-5 1\ncut 8 2\ntap 8\ntap 4\nguess\n"
+    expect replies("--pot 645163 --second", input).last()
+      == guess_heading
+        + "1: 0%  2: 0%  3: 67%  4: 67%  5: 67%  6: 0%  7: 100%  8: 0%\n"
+        + "This leaves out what the computer heard in ring 3.\n"
+  })
+}
+
+test "guess stops leaving a ring out once I've tapped it too" with scenarios {
+  with_program(() => {
+    odds = "The wall trembles: 1 chance in 7 of a collapse. Cut anyway? (y/n)\n"
+    left_out = "This leaves out what the computer heard in ring 2.\n"
+    expect replies("--pot 3 --second", "cut 2-3 1\ncut 2 2\nguess\ny\ntap 2\nguess\n") == [
+      odds + caution + odds + first_guess + left_out + unknown_reply,
+      guess_heading + "1: 0%  2: 0%  3: 50%  4: 50%  5: 50%  6: 50%  7: 50%  8: 50%\n",
+    ]
+  })
+}
