@@ -59,6 +59,10 @@ pub fn Notebook.hear(edit self, ring: Int, softness: Int) {
   @layouts.retain(layout => layout[ring] == softness)
 }
 
+pub fn Notebook.is_sure_of(self, ring: Int) -> Bool {
+  @layouts.all(layout => layout[ring] == @layouts[0][ring])
+}
+
 pub fn Notebook.is_safe(self, cut: Cut) -> Bool { @after(cut).layouts.size == @layouts.size }
 
 // Returns each cut that the pot would survive in at least one of the layouts.

@@ -334,6 +334,27 @@ test "a guess counts the computer's taps of rings that I've worked out" {
   expect reply(["guess"], game)[1] == "1: 0%  2: 0%  3: 75%  4: 0%  5: 75%  6: 0%  7: 75%  8: 75%"
 }
 
+test "a guess names just those of the computer's taps whose answer I can't work out" (
+  number: LayoutNumber,
+  steps: List<Step>,
+) {
+  (game, notebook) = samples.game_and_notebook(number, steps)
+  if game.board.turn is :computer { return }
+
+  var names = List<Text>()
+  for ring in 0..8 {
+    if game.board.has_tapped(:computer, ring) and not notebook.is_sure_of(ring) {
+      names.push("{ring + 1}")
+    }
+  }
+
+  expect reply(["guess"], game)[2..].join("\n") == match names {
+    [] => ""
+    [name] => "This leaves out what the computer heard in ring {name}."
+    else => "This leaves out what the computer heard in rings {names.join(", ")}."
+  }
+}
+
 fn session_after(lines: [Str], layout: Layout, skill: Skill = :master) -> Session {
   var session = Session(game_after([], layout), skill)
   for line in lines { session.answer(line) }
