@@ -1,10 +1,7 @@
 # Notes
 
 ## Open questions about the spec
-- Should `guess` count what the computer's own taps found? Its real guess for a ring that it has
-  tapped is 0% or 100%, so I'd learn that ring's secret for free, against rule 4. We keep the rule:
-  `guess` counts such a tap only if I already know just how soft that ring is. Until I do, its figures
-  can differ from those that the computer plays by and shows at the end.
+None.
 
 ## Rules that must always hold
 1. No clay appears or vanishes: the two scores and the clay in the pot add up to the starting amount.
@@ -14,7 +11,7 @@
 5. A new pot stands, and a cut that the game calls safe never brings it down.
 6. Every game comes to an end.
 7. The drawing, the hint and the odds say just what follows from my own taps and from the loads that
-   the pot has held.
+   the pot has held. No caution and no line of `guess` gives away what the computer's taps found.
 8. Each bowl of a match goes exactly as a single game would, with the same pot, starter, rival and
    moves. Nothing that either potter learned carries over.
 9. The card counts each finished bowl once. The match ends just when its bowls have all been played

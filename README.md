@@ -37,7 +37,10 @@ pot 59, after `tap 2` and `cut 1 1`:
     1: 0%  2: 65%  3: 39%  4: 39%  5: 39%  6: 39%  7: 39%  8: 39%
 
 It won't tell you what the computer's own taps found. A ring that's marked `C` counts as untapped
-until you know just how soft it is, so the computer may know better than `guess` shows.
+until you know just how soft it is, so the computer may know better than `guess` shows. A line after
+the figures names those rings:
+
+    This leaves out what the computer heard in rings 2, 3, 7.
 
 ## A match
 `--match N` plays up to N bowls, from 2 to 10, on pots with consecutive numbers. You take turns to
@@ -137,5 +140,6 @@ the computer's *hunches* are how likely it thinks each layout is, from your play
 - That the odds are fair: each layout is counted once, and is thrown about as often as any other.
 - How the computer's hunches change, and how well it guesses and plays, including the 54 above.
 - Turning the hunches into percentages, for `guess` and at the end.
+- Naming the rings that `guess` leaves out. Generated games check them against the plain model.
 - The replies between bowls, and the card's lines and totals. Generated matches check the totals
   against the verdicts and scores of single games.

@@ -315,9 +315,11 @@ test "the guesses at the end come from my cuts, even for an apprentice" {
 }
 
 test "a guess leaves out a tap of the computer's whose answer I don't know" {
-  expect reply(["guess"], game_after([:pass, :tap(each(3, 4))])) == [
+  ring = each(3, 4)
+  expect reply(["guess"], game_after([:pass, :tap(ring)])) == [
     "How likely each ring is to be soft, as the computer reads your play:",
     "1: 0%  2: 43%  3: 43%  4: 43%  5: 43%  6: 43%  7: 43%  8: 43%",
+    "This leaves out what the computer heard in ring {ring + 1}.",
   ]
 }
 

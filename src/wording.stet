@@ -116,12 +116,22 @@ pub fn guesses(view: View, hunches: Hunches) -> List<Text> {
   }
 
   known = view.known_part_of(:computer)
-  var figures = List<Text>()
+  var figures = List<Text>(), left_out = List<Text>()
   for ring in 0..ring_count {
     figures.push("{ring + 1}: {profile.percent(hunches.chance_of_soft_spot(known, ring))}")
+    if view.board.has_tapped(:computer, ring) and known.found[ring] is none {
+      left_out.push("{ring + 1}")
+    }
   }
 
-  ["How likely each ring is to be soft, as the computer reads your play:", figures.join("  ")]
+  var lines: List<Text> = ["How likely each ring is to be soft, as the computer reads your play:"]
+  lines.push(figures.join("  "))
+  if not left_out.is_empty() {
+    noun = if left_out.size == 1 { "ring" } else { "rings" }
+    lines.push("This leaves out what the computer heard in {noun} {left_out.join(", ")}.")
+  }
+
+  lines
 }
 
 const caution = "The computer has tapped a ring that this could break, so the odds may be worse."
