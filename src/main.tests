@@ -517,3 +517,24 @@ test "guess stops leaving a ring out once I've tapped it too" with scenarios {
     ]
   })
 }
+
+const wasted = "The apprentice doesn't play by these guesses, so bluffing it is wasted.\n"
+
+test "guess says that a bluff is wasted on the apprentice" with scenarios {
+  with_program(() => {
+    for options in ["--pot 59 --easy", "--match 2 --pot 59 --easy"] {
+      expect replies(options, "tap 2\ncut 1 1\nguess\n") == ["", "", bluffed_guess + wasted]
+    }
+  })
+}
+
+test "the line about the apprentice follows the rings that guess leaves out" with scenarios {
+  with_program(() => {
+    input = "cut 4-6 2\ncut 1 4\ncut 8 2\ncut 4 1\ncut 6-8 1\nguess\n"
+    expect replies("--pot 9 --easy", input).last()
+      == guess_heading
+        + "1: 0%  2: 33%  3: 44%  4: 44%  5: 44%  6: 44%  7: 44%  8: 44%\n"
+        + "This leaves out what the computer heard in rings 2, 3.\n"
+        + wasted
+  })
+}
