@@ -27,6 +27,9 @@ pub fn choose(view: View, hunches: Hunches, skill: Skill = :master) -> Move uses
   claim terminates
   claim view.board.refusal(result) is none
 
+  // An apprentice's move doesn't depend on its hunches, so no bluff can change it.
+  claim if skill is :apprentice { result == habits.careful_move(view) }
+
   // Only a master gambles, and only while it has scored less than its rival.
   claim if result is :cut(cut) and not view.is_safe(cut) {
     skill is :master

@@ -357,6 +357,24 @@ test "a guess names just those of the computer's taps whose answer I can't work 
   }
 }
 
+test "a guess says that bluffing is wasted just when I face the apprentice" (
+  number: LayoutNumber,
+  steps: List<Step>,
+) {
+  game = samples.game_in_progress(number, steps)
+  if game.board.turn is :computer { return }
+
+  wasted = "The apprentice doesn't play by these guesses, so bluffing it is wasted."
+  for skill in Skill.all {
+    var session = Session(game, skill)
+    _ = session.take_output()
+    session.answer("guess")
+    var lines = session.take_output()
+    if skill is :apprentice { expect lines.pop() == wasted }
+    expect lines == reply(["guess"], game) and not lines.has(wasted)
+  }
+}
+
 fn session_after(lines: [Str], layout: Layout, skill: Skill = :master) -> Session {
   var session = Session(game_after([], layout), skill)
   for line in lines { session.answer(line) }
