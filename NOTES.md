@@ -41,8 +41,8 @@ None.
 - During a bowl, `guess` lists all eight rings, with no drawing or prompt. It costs no turn, drops a
   risky cut that's waiting for a yes, and has no short form.
 - The guesses are rounded, by `guess` just as at the end, so one of 0% or 100% can be wrong.
-- With `--easy` the computer still shows its guesses, but doesn't play by them. With `--medium` it
-  shows them all too, though it plays by just the three likeliest layouts.
+- With `--medium` the computer shows all its guesses, though it plays by just the three likeliest
+  layouts. With `--easy` it shows them at the end of a bowl too, with no word that it ignores them.
 - During a bowl, a blank line draws it again. `quit` and the end of the input leave with no winner,
   and don't reveal the soft spots. In a match they then say that it's unfinished.
 - Someone who plays as the apprentice does wins 40 to 80 of pots 0 to 199 against `--medium`,

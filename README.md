@@ -42,6 +42,9 @@ the figures names those rings:
 
     This leaves out what the computer heard in rings 2, 3, 7.
 
+The apprentice doesn't play by these guesses, so bluffing it is wasted. With `--easy`, the reply to
+`guess` ends by saying so.
+
 ## A match
 `--match N` plays up to N bowls, from 2 to 10, on pots with consecutive numbers. You take turns to
 start. You each keep the clay that you scored from a bowl, but whoever collapses it keeps none. Most

@@ -381,6 +381,8 @@ const first_guess =
 const bluffed_guess =
   guess_heading + "1: 0%  2: 65%  3: 39%  4: 39%  5: 39%  6: 39%  7: 39%  8: 39%\n"
 
+const wasted = "The apprentice doesn't play by these guesses, so bluffing it is wasted.\n"
+
 const unknown_reply = "Try cut 2-4 1, tap 5, pass, hint, look, help or quit.\n"
 
 // Returns what's printed after each prompt for a move, up to the report of the next move or the
@@ -414,7 +416,7 @@ test "guess drops a risky cut" with scenarios {
   with_program(() => {
     warning = "That cut is sure to collapse the bowl. Cut anyway? (y/n)\n"
     expect replies("--pot 3 --easy --second", "cut 6-8 8\nguess\ny\nguess\n")
-      == [warning + first_guess + unknown_reply + first_guess]
+      == [warning + first_guess + wasted + unknown_reply + first_guess + wasted]
   })
 }
 
@@ -422,7 +424,7 @@ test "guess counts the loads that the bowl has held" with scenarios {
   with_program(() => {
     expect replies("--pot 1 --easy", "cut 7 3\ny\nguess\n") == [
       "The wall trembles: 3 chances in 7 of a collapse. Cut anyway? (y/n)\n",
-      guess_heading + "1: 0%  2: 50%  3: 50%  4: 50%  5: 50%  6: 50%  7: 0%  8: 50%\n",
+      guess_heading + "1: 0%  2: 50%  3: 50%  4: 50%  5: 50%  6: 50%  7: 0%  8: 50%\n" + wasted,
     ]
   })
 }
@@ -517,8 +519,6 @@ test "guess stops leaving a ring out once I've tapped it too" with scenarios {
     ]
   })
 }
-
-const wasted = "The apprentice doesn't play by these guesses, so bluffing it is wasted.\n"
 
 test "guess says that a bluff is wasted on the apprentice" with scenarios {
   with_program(() => {

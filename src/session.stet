@@ -61,13 +61,16 @@ pub fn Session.answer(edit self, line: Str) {
   // A line that doesn't spend the turn changes nothing, and gives nothing away.
   claim if Session.go_on never called { @game == old @game and identical(@hunches, old @hunches) }
   claim if Session.go_on never called {
-    @output == old @output + free_reply((old @game).view(:person), old @hunches, old @gamble, line)
+    @output
+      == old @output
+        + free_reply((old @game).view(:person), old @hunches, old @skill, old @gamble, line)
   }
 
   // Asking for a guess only prints it and drops a risky cut, so the game goes on as it would have.
   claim if commands.parse returned :guess {
     identical(self, Session { ..old self, gamble: none, output: @output })
-      and @output == old @output + wording.guesses((old @game).view(:person), old @hunches)
+      and @output
+        == old @output + wording.guesses((old @game).view(:person), old @hunches, old @skill)
   }
 
   gamble = @gamble.take()
@@ -81,7 +84,7 @@ pub fn Session.answer(edit self, line: Str) {
     :play(move) => @play_for_person(move)
     :look => @show_pot()
     :hint => @say(wording.hint(@game.view(:person)))
-    :guess => @output += wording.guesses(@game.view(:person), @hunches)
+    :guess => @output += wording.guesses(@game.view(:person), @hunches, @skill)
     :help => @say(wording.help)
     :quit => @quit()
     :yes if gamble is some(cut) => @play_for_person(:cut(cut))

@@ -1,6 +1,7 @@
 // The sentences that the player reads.
 import ./card { Bowl, Card, Length, Outcome }
 import ./commands
+import ./computer { Skill }
 import ./game { Board, Move, Refusal }
 import ./habits
 import ./hunches { Hunches }
@@ -109,7 +110,7 @@ pub fn hint(view: View) -> Text {
 }
 
 // `view` is the person's. The computer's own would give away what its taps found.
-pub fn guesses(view: View, hunches: Hunches) -> List<Text> {
+pub fn guesses(view: View, hunches: Hunches, skill: Skill) -> List<Text> {
   proved require view.is_consistent()
   claim before Hunches.chance_of_soft_spot(asked, seen, _) {
     identical(asked, hunches) and seen == view.known_part_of(:computer)
@@ -129,6 +130,10 @@ pub fn guesses(view: View, hunches: Hunches) -> List<Text> {
   if not left_out.is_empty() {
     noun = if left_out.size == 1 { "ring" } else { "rings" }
     lines.push("This leaves out what the computer heard in {noun} {left_out.join(", ")}.")
+  }
+
+  if skill is :apprentice {
+    lines.push("The apprentice doesn't play by these guesses, so bluffing it is wasted.")
   }
 
   lines

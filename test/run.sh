@@ -50,7 +50,7 @@ for rival in --easy --medium ''; do
   done < moves | "$PROGRAM" --pot 59 $rival > out
   check_output
   expect_text '^1: 0%  2: 43%  '
-  grep -vE '^(How likely each ring|1: 0%|This leaves out)' out | cmp - quiet
+  grep -vE '^(How likely each ring|1: 0%|This leaves out|The apprentice)' out | cmp - quiet
 done
 
 # A folder can't be read as input.

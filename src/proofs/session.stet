@@ -1,9 +1,15 @@
 part of session
 
 // The reply to a line that doesn't spend the turn. Only `answer`'s claim uses this. It's given
-// nothing but the person's view, and hunches that come from what both potters see, so no hint,
-// guess, warning or refusal can tell them more than they know.
-spec fn free_reply(view: View, hunches: Hunches, gamble: Cut?, line: Str) -> List<Text> {
+// nothing but the person's view, the rival that they chose, and hunches that come from what both
+// potters see, so no hint, guess, warning or refusal can tell them more than they know.
+spec fn free_reply(
+  view: View,
+  hunches: Hunches,
+  skill: Skill,
+  gamble: Cut?,
+  line: Str,
+) -> List<Text> {
   require view.is_consistent()
 
   command = commands.parse(line) catch mistake { return [mistake.message] }
@@ -12,7 +18,7 @@ spec fn free_reply(view: View, hunches: Hunches, gamble: Cut?, line: Str) -> Lis
     :play(move) if view.board.refusal(move) is some(reason) => [wording.refusal(reason)]
     :look => turn_screen(view)
     :hint => [wording.hint(view)]
-    :guess => wording.guesses(view, hunches)
+    :guess => wording.guesses(view, hunches, skill)
     :help => [wording.help]
     :quit => [wording.farewell(view.board)]
     :yes if gamble is some(cut) and view.board.refusal(:cut(cut)) is some(reason) => [
