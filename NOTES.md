@@ -20,6 +20,7 @@ None.
 11. Neither the master nor the journeyman misses a winning last cut, unless a pass wins at once.
 12. The master makes a cut that it doesn't know is safe only while it has scored less than I have in
     this bowl.
+13. A line that costs no turn, such as `hint`, never changes which rival I face.
 
 ## Other rules that a player would notice
 - The computer may reason from what both potters see, such as a thin ring that still stands. It may

@@ -80,6 +80,7 @@ the computer's *hunches* are how likely it thinks each layout is, from your play
 - A cut takes just the layers that it names, and its potter scores them all.
 - A refused move, or any other line that costs no turn, leaves the bowl, the scores, the taps and
   the hunches as they were.
+- No line that you type changes which rival you face.
 - `guess` only prints its reply, and drops a risky cut that's waiting. It changes nothing else.
 - The bowl collapses exactly when a ring carries more than its strength allows, and whoever made
   that cut loses. Otherwise two passes in a row finish it, and the most clay wins.
@@ -95,7 +96,7 @@ the computer's *hunches* are how likely it thinks each layout is, from your play
 - The computer chooses its move from what it's been told and from its hunches, and makes that move.
 - Only your moves change its hunches. It watches each one, and sees only what you both see.
 - While the game is on, the drawings, hints, warnings and other replies come only from what you've
-  been told and from the moves. `guess` uses the hunches too.
+  been told and from the moves. `guess` also uses the hunches, and which rival you chose.
 - `guess` counts what a tap of the computer's found just when you can already tell exactly how soft
   that ring is.
 
@@ -114,6 +115,7 @@ the computer's *hunches* are how likely it thinks each layout is, from your play
 **The rivals**
 - The computer only chooses moves that are allowed. The apprentice and the journeyman only choose
   safe cuts, and so does the master unless it has scored less than you in this bowl.
+- The apprentice's moves don't depend on its hunches.
 - The computer never collapses a bowl in which it's level or ahead.
 - The computer passes whenever that wins at once. Otherwise the master and the journeyman make a
   winning last cut whenever there is one.

@@ -18,6 +18,8 @@ pub type Session {
   has_quit: Bool = false,
   output: List<Text> = [],
 }
+  // No line changes which rival the person faces, whether or not it costs a turn.
+  claim every method { @skill == old @skill }
 
 pub fn Session.new(game: Game, skill: Skill = :master) -> Session {
   claim result.has_gone_on_from(game, Hunches(), skill, [])

@@ -94,6 +94,16 @@ test "help, a hint, a guess, a look and a warning cost no turn, and tell the com
   expect session.game == game_after([]) and session.hunches == Hunches()
 }
 
+test "a line that costs no turn leaves me facing the same rival" {
+  skill = each(Skill.all)
+  lines: List<Str> = ["help", "hint", "guess", "look", "", "dance", "cut 1 4", "y", "cut 5 2", "n"]
+  var session = Session(game_after([]), skill)
+  for line in lines {
+    session.answer(line)
+    expect session.skill == skill
+  }
+}
+
 test "help prints the rules, and a look or a blank line draws the bowl again" {
   game = game_after([cut_move(0, 0, 1), :pass])
   expect reply(["help"], game) == [wording.help]
