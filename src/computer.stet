@@ -70,9 +70,7 @@ pub fn choose(view: View, hunches: Hunches, skill: Skill = :master) -> Move uses
 // it, since the careful rival that they imagine would tap before taking a last layer.
 fn winning_last_cut(view: View) -> Cut? {
   proved require view.board.is_in_play(), view.is_consistent()
-  claim if result is some(cut) { is_winning_last_cut(view, cut) } by {
-    if result is some(cut) { last_cuts_leave_it_bare(view, cut) }
-  }
+  claim if result is some(cut) { is_winning_last_cut(view, cut) }
 
   claim every cut: Cut {
     if is_winning_last_cut(view, cut) { result is not none }

@@ -76,11 +76,6 @@ pub proof fn only_a_bare_wall_survives_no_cut(wall: Wall, layout: Layout) {
     any cut: Cut { wall.survives(cut, layout) }
   }
 
-  prove every ring in 0..ring_count { layout[ring] <= wall.spare(ring) } by {
-    prove not is_overloaded(wall, layout, ring)
-    cases ring
-  }
-
   prove every ring in 0..ring_count {
     if wall.spare(ring) > layout[ring] {
       wall.survives(Cut { top: ring, bottom: ring, depth: 1 }, layout)
@@ -112,7 +107,4 @@ proof fn no_ring_is_thinner(bare: Wall, other: Wall, layout: Layout, last: Ring)
   claim every ring in 0..=last { bare.rings[ring] <= other.rings[ring] }
 
   if last > 0 { no_ring_is_thinner(bare, other, layout, last - 1) }
-  prove bare.load(last) <= other.load(last) by { cases last }
-  prove not is_overloaded(other, layout, last)
-  prove bare.rings[last] <= other.rings[last]
 }
