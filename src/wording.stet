@@ -143,6 +143,8 @@ const caution = "The computer has tapped a ring that this could break, so the od
 
 // `view` is the person's, so the caution can't depend on what the computer's taps found.
 pub fn warning(view: View, cut: Cut) -> List<Text> {
+  claim result == [odds(view.risk(cut))] or result == [caution, odds(view.risk(cut))]
+
   risk = view.risk(cut)
   could_break_tapped = any ring in 0..ring_count {
     view.board.has_tapped(:computer, ring) and view.could_break(cut, ring)
