@@ -60,8 +60,8 @@ The card follows each bowl, and `score` shows it at any time. Type `next` for th
 ## The rivals
 The default is a master, who looks ahead on every layout that the soft spots could have, and may
 gamble while it has scored less than you in the bowl. The journeyman of `--medium` looks ahead on
-only the three layouts that it thinks likeliest, and makes only safe cuts. The apprentice of `--easy`
-makes only safe cuts too, and doesn't look ahead.
+only the three layouts that it thinks likeliest, and makes only safe cuts. The apprentice of
+`--easy` makes only safe cuts too, and doesn't look ahead.
 
 A *winning last cut* is a safe cut that leaves the computer ahead, when it can tell beforehand that
 the bowl then couldn't spare another layer. The master and the journeyman always make one, unless a
@@ -106,8 +106,8 @@ the computer's *hunches* are how likely it thinks each layout is, from your play
 - A cut is judged safe exactly when it can be made and the bowl would stand in every possible
   layout. Any other cut is refused, or made only by a yes on the line after its warning.
 - The odds count the possible layouts, and those in which the cut would collapse the bowl.
-- A cut is judged able to break a ring exactly when it would overload that ring in a possible layout.
-  That you're then cautioned, if the ring is marked `C`, is only tested.
+- A cut is judged able to break a ring exactly when it would overload that ring in a possible
+  layout. Whether that earns a caution before the odds is only tested.
 - If any cut is safe, the search behind `hint` finds a safe cut, and no safe cut is bigger.
 - Each ring's deepest safe cut, and the least and the most that it could be soft, are exact. These
   are the numbers behind `safe`, `~`, `?` and `+`.
@@ -146,5 +146,6 @@ the computer's *hunches* are how likely it thinks each layout is, from your play
 - How the computer's hunches change, and how well it guesses and plays, including the 54 above.
 - Turning the hunches into percentages, for `guess` and at the end.
 - Naming the rings that `guess` leaves out. Generated games check them against the plain model.
+- That `guess` calls a bluff wasted just when you face the apprentice.
 - The replies between bowls, and the card's lines and totals. Generated matches check the totals
   against the verdicts and scores of single games.
