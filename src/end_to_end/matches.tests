@@ -29,6 +29,35 @@ fn expect_match(length: Int, legs: [Leg]) {
   expect played.exit_code == 0 and played.stdout == expected
 }
 
+// Checks a match of two against the master. It collapses the first bowl in answer to `input`, and I
+// collapse the second at once. `mine` and `computers` are the clay that we keep.
+fn expect_one_bowl_each(pot: Int, input: Str, mine: Int, computers: Int, verdict: Str) {
+  first_bowl = "Bowl 1, pot {pot}: you {mine}, computer 0. The computer collapsed it."
+  expect_match(2, [
+    Leg {
+      options: "--pot {pot}",
+      input,
+      after: """
+
+        {first_bowl}
+        Bowls: you 1, computer 0, drawn 0. Kept: you {mine}, computer 0.
+        Type next for bowl 2 of 2, or quit.
+        """,
+    },
+    Leg {
+      options: "--pot {pot + 1} --second",
+      input: "cut 6-8 8\ny\n",
+      after: """
+
+        {first_bowl}
+        Bowl 2, pot {pot + 1}: you 0, computer {computers}. You collapsed it.
+        Bowls: you 1, computer 1, drawn 0. Kept: you {mine}, computer {computers}.
+        {verdict}
+        """,
+    },
+  ])
+}
+
 test "outside a match, score and next are unknown, and the help leaves them out" with scenarios {
   with_program(() => {
     lines = run_command("--pot 1", input: "score\nnext\n").stdout.lines().last_items(3)
@@ -93,87 +122,33 @@ test "a match stops early, with score and next typed along the way" with scenari
 test "level bowls go to me on clay" with scenarios {
   set_time_limit(120s)
   with_program(() => {
-    expect_match(2, [
-      Leg {
-        options: "--pot 17",
-        input: "cut 1-3 3\ncut 4-5 3\n",
-        after: """
-
-          Bowl 1, pot 17: you 15, computer 0. The computer collapsed it.
-          Bowls: you 1, computer 0, drawn 0. Kept: you 15, computer 0.
-          Type next for bowl 2 of 2, or quit.
-          """,
-      },
-      Leg {
-        options: "--pot 18 --second",
-        input: "cut 6-8 8\ny\n",
-        after: """
-
-          Bowl 1, pot 17: you 15, computer 0. The computer collapsed it.
-          Bowl 2, pot 18: you 0, computer 0. You collapsed it.
-          Bowls: you 1, computer 1, drawn 0. Kept: you 15, computer 0.
-          You win the match on clay!
-          """,
-      },
-    ])
+    expect_one_bowl_each(
+      17,
+      "cut 1-3 3\ncut 4-5 3\n",
+      mine: 15,
+      computers: 0,
+      verdict: "You win the match on clay!",
+    )
   })
 }
 
 test "level bowls go to the computer on clay" with scenarios {
   set_time_limit(120s)
   with_program(() => {
-    expect_match(2, [
-      Leg {
-        options: "--pot 428",
-        input: "cut 1 3\n",
-        after: """
-
-          Bowl 1, pot 428: you 3, computer 0. The computer collapsed it.
-          Bowls: you 1, computer 0, drawn 0. Kept: you 3, computer 0.
-          Type next for bowl 2 of 2, or quit.
-          """,
-      },
-      Leg {
-        options: "--pot 429 --second",
-        input: "cut 6-8 8\ny\n",
-        after: """
-
-          Bowl 1, pot 428: you 3, computer 0. The computer collapsed it.
-          Bowl 2, pot 429: you 0, computer 6. You collapsed it.
-          Bowls: you 1, computer 1, drawn 0. Kept: you 3, computer 6.
-          The computer wins the match on clay.
-          """,
-      },
-    ])
+    expect_one_bowl_each(
+      428,
+      "cut 1 3\n",
+      mine: 3,
+      computers: 6,
+      verdict: "The computer wins the match on clay.",
+    )
   })
 }
 
 test "a match can be drawn" with scenarios {
   set_time_limit(120s)
   with_program(() => {
-    expect_match(2, [
-      Leg {
-        options: "--pot 150",
-        input: "cut 1 6\n",
-        after: """
-
-          Bowl 1, pot 150: you 6, computer 0. The computer collapsed it.
-          Bowls: you 1, computer 0, drawn 0. Kept: you 6, computer 0.
-          Type next for bowl 2 of 2, or quit.
-          """,
-      },
-      Leg {
-        options: "--pot 151 --second",
-        input: "cut 6-8 8\ny\n",
-        after: """
-
-          Bowl 1, pot 150: you 6, computer 0. The computer collapsed it.
-          Bowl 2, pot 151: you 0, computer 6. You collapsed it.
-          Bowls: you 1, computer 1, drawn 0. Kept: you 6, computer 6.
-          The match is a draw.
-          """,
-      },
-    ])
+    expect_one_bowl_each(150, "cut 1 6\n", mine: 6, computers: 6, verdict: "The match is a draw.")
   })
 }
 
@@ -211,29 +186,13 @@ test "a drawn bowl counts for neither potter" with scenarios {
 test "the master gambles when it's behind in the bowl, and not just in the match" with scenarios {
   set_time_limit(120s)
   with_program(() => {
-    expect_match(2, [
-      Leg {
-        options: "--pot 310",
-        input: "cut 1-2 3\n",
-        after: """
-
-          Bowl 1, pot 310: you 6, computer 0. The computer collapsed it.
-          Bowls: you 1, computer 0, drawn 0. Kept: you 6, computer 0.
-          Type next for bowl 2 of 2, or quit.
-          """,
-      },
-      Leg {
-        options: "--pot 311 --second",
-        input: "cut 6-8 8\ny\n",
-        after: """
-
-          Bowl 1, pot 310: you 6, computer 0. The computer collapsed it.
-          Bowl 2, pot 311: you 0, computer 0. You collapsed it.
-          Bowls: you 1, computer 1, drawn 0. Kept: you 6, computer 0.
-          You win the match on clay!
-          """,
-      },
-    ])
+    expect_one_bowl_each(
+      310,
+      "cut 1-2 3\n",
+      mine: 6,
+      computers: 0,
+      verdict: "You win the match on clay!",
+    )
   })
 }
 
