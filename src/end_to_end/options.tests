@@ -43,7 +43,8 @@ test "a match has 2 to 10 bowls" with scenarios {
 
 test "a wrong option exits with 2" with scenarios {
   with_program(() => {
-    expect run_command("--pot clay").exit_code == 2
+    refused = run_command("--pot clay")
+    expect refused.exit_code == 2 and refused.stdout == "" and refused.stderr.contains("--pot")
     expect run_command("--help").stdout.contains("usage")
   })
 }
