@@ -1,5 +1,4 @@
 import ./game { Potter }
-import ./notebook { Notebook }
 import ./samples { LayoutNumber, Step, cut_move, game_after }
 
 test "the profile shows my finds, but only the place of the computer's" {
@@ -31,21 +30,7 @@ test "the profile says just what follows from my taps and from the loads that st
   steps: List<Step>,
   me: Potter,
 ) {
-  layout = pot.all_layouts[number]
-  var game = game_after([], layout), notebook = Notebook(samples.sample_wall)
-  for step in steps {
-    var next = game
-    next.play(step.move()) catch _ { continue }
-    if next.board.is_over() { continue }
-    match step.move() {
-      :cut(cut) => notebook = notebook.after(cut)
-      :tap(ring) => if game.board.turn == me { notebook.hear(ring, layout[ring]) }
-      :pass => {}
-    }
-
-    game = next
-  }
-
+  (game, notebook) = samples.game_and_notebook(number, steps, me)
   notebook.expect_drawn(in_play(game.view(me))[1..])
 }
 

@@ -1,4 +1,4 @@
-// A pot for tests to play on.
+// The pot, games and cards that tests share.
 import ./card { Bowl, Card, Length }
 import ./game { Board, Game, Move, Potter }
 import ./notebook { Notebook }
@@ -32,26 +32,39 @@ pub fn Step.move(self) -> Move {
   }
 }
 
-// Reaches the middle of a game, by playing those steps that are allowed and don't end it.
-pub fn game_in_progress(number: LayoutNumber, steps: [Step]) -> Game {
-  game_and_notebook(number, steps).0
+// A game on the sample wall, with a notebook of what one potter can work out in it.
+pub data NotedGame { game: Game, layout: Layout, owner: Potter, notebook: Notebook }
+
+pub fn NotedGame.new(number: LayoutNumber, owner: Potter, first: Potter) -> NotedGame {
+  layout = pot.all_layouts[number]
+  NotedGame { game: game_after([], layout, first), layout, owner, notebook: Notebook(sample_wall) }
 }
 
-// Returns that game with what the person can work out in it.
-pub fn game_and_notebook(number: LayoutNumber, steps: [Step]) -> (Game, Notebook) {
-  layout = pot.all_layouts[number]
-  var game = Game(sample_wall, layout, :person), notebook = Notebook(sample_wall)
-  for step in steps {
-    var next = game
-    next.play(step.move()) catch _ { continue }
-    if next.board.is_over() { continue }
+pub fn NotedGame.play(edit self, move: Move) {
+  mover = @game.board.turn
+  @game.play(move)
+  match move {
+    :cut(cut) => @notebook = @notebook.after(cut)
+    :tap(ring) => if mover == @owner { @notebook.hear(ring, @layout[ring]) }
+    :pass => {}
+  }
+}
 
-    if step.move() is :cut(cut) { notebook = notebook.after(cut) }
-    if step is :tap(ring) and game.board.turn is :person { notebook.hear(ring, layout[ring]) }
-    game = next
+// Reaches the middle of a game, by playing those steps that are allowed and don't end it. The
+// notebook is `owner`'s.
+pub fn game_and_notebook(number: LayoutNumber, steps: [Step], owner: Potter) -> (Game, Notebook) {
+  var noted = NotedGame(number, owner, first: :person)
+  for step in steps {
+    var next = noted
+    next.play(step.move()) catch _ { continue }
+    if not next.game.board.is_over() { noted = next }
   }
 
-  (game, notebook)
+  (noted.game, noted.notebook)
+}
+
+pub fn game_in_progress(number: LayoutNumber, steps: [Step]) -> Game {
+  game_and_notebook(number, steps, :person).0
 }
 
 // A bowl that went to the kiln with these scores.

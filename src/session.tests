@@ -1,7 +1,7 @@
 import ./game { Potter }
 import ./habits
 import ./notebook { Notebook }
-import ./samples { LayoutNumber, Step, cut_move, game_after }
+import ./samples { LayoutNumber, NotedGame, Step, cut_move, game_after }
 import ./view { Risk }
 
 fn session_after(lines: [Str], game: Game, skill: Skill = :master) -> Session {
@@ -99,18 +99,14 @@ test "each hint follows from my taps and from the loads that stood" (
   first: Potter,
 ) {
   set_time_limit(120s)
-  layout = pot.all_layouts[number]
-  var game = game_after([], layout, first), notebook = Notebook(samples.sample_wall)
-  while not game.board.is_over() {
-    view = game.view(game.board.turn)
-    is_my_turn = game.board.turn is :person
-    if is_my_turn { notebook.expect_hint(reply(["hint"], game)[0]) }
+  var noted = NotedGame(number, :person, first)
+  while not noted.game.board.is_over() {
+    mover = noted.game.board.turn
+    if mover is :person { noted.notebook.expect_hint(reply(["hint"], noted.game)[0]) }
 
+    view = noted.game.view(mover)
     safe_cut = habits.biggest_safe_cut(view)
-    move: Move = if safe_cut is some(cut) { :cut(cut) } else { habits.careful_move(view) }
-    game.play(move)
-    if move is :cut(cut) { notebook = notebook.after(cut) }
-    if move is :tap(ring) and is_my_turn { notebook.hear(ring, layout[ring]) }
+    noted.play(if safe_cut is some(cut) { :cut(cut) } else { habits.careful_move(view) })
   }
 }
 
@@ -218,7 +214,7 @@ test "wherever the computer has tapped, I'm cautioned just when such a ring coul
   steps: List<Step>,
   tries: [Step; 20],
 ) {
-  (game, notebook) = samples.game_and_notebook(number, steps)
+  (game, notebook) = samples.game_and_notebook(number, steps, :person)
   if game.board.turn is :computer { return }
 
   for step in tries {
@@ -256,7 +252,7 @@ test "a guess names just those of the computer's taps whose answer I can't work 
   number: LayoutNumber,
   steps: List<Step>,
 ) {
-  (game, notebook) = samples.game_and_notebook(number, steps)
+  (game, notebook) = samples.game_and_notebook(number, steps, :person)
   if game.board.turn is :computer { return }
 
   var names = List<Text>()
