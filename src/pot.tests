@@ -1,21 +1,22 @@
-const wall = Wall { rings: [4, 6, 7, 9, 11, 13, 15, 18] }
+import ./samples { sample_wall }
+
 const firm: Layout = [0; ring_count]
 
 test "a ring carries the clay above it, and not its own" {
-  expect wall.load(0) == 0
-  expect wall.load(3) == 17
-  expect wall.clay() == 83
+  expect sample_wall.load(0) == 0
+  expect sample_wall.load(3) == 17
+  expect sample_wall.clay() == 83
 }
 
 test "a cut takes the same depth from each ring of its run" {
   cut = Cut { top: 1, bottom: 3, depth: 2 }
   expect cut.clay() == 6
-  expect wall.trimmed(cut) == Wall { rings: [4, 4, 5, 7, 11, 13, 15, 18] }
+  expect sample_wall.trimmed(cut) == Wall { rings: [4, 4, 5, 7, 11, 13, 15, 18] }
 }
 
 test "a cut has to leave a layer" {
-  expect wall.trimmed(Cut { top: 0, bottom: 1, depth: 3 }) is not none
-  expect wall.trimmed(Cut { top: 0, bottom: 1, depth: 4 }) is none
+  expect sample_wall.trimmed(Cut { top: 0, bottom: 1, depth: 3 }) is not none
+  expect sample_wall.trimmed(Cut { top: 0, bottom: 1, depth: 4 }) is none
 }
 
 test "a ring holds exactly its strength, and no more" {
@@ -25,15 +26,15 @@ test "a ring holds exactly its strength, and no more" {
 
 test "soft layers carry nothing" {
   soft: Layout = [0, 0, 3, 0, 0, 0, 0, 0]
-  expect wall.spare(2) == 5
-  expect wall.survives(Cut { top: 2, bottom: 2, depth: 2 }, soft)
-  expect not wall.survives(Cut { top: 2, bottom: 2, depth: 3 }, soft)
+  expect sample_wall.spare(2) == 5
+  expect sample_wall.survives(Cut { top: 2, bottom: 2, depth: 2 }, soft)
+  expect not sample_wall.survives(Cut { top: 2, bottom: 2, depth: 3 }, soft)
 }
 
 test "thinning the top allows a deeper cut below" {
   deep = Cut { top: 7, bottom: 7, depth: 6 }
-  lighter = wall.trimmed(Cut { top: 0, bottom: 2, depth: 2 }) else panic("the cut fits")
-  expect not wall.survives(deep, firm)
+  lighter = sample_wall.trimmed(Cut { top: 0, bottom: 2, depth: 2 }) else panic("the cut fits")
+  expect not sample_wall.survives(deep, firm)
   expect lighter.survives(deep, firm)
 }
 
@@ -45,12 +46,12 @@ test "three spots can lie among seven rings in 210 ways" {
 
 test "every cut that the wall survives is listed" {
   layout = each(firm, all_layouts[0], all_layouts[100], all_layouts[209])
-  listed = wall.surviving_cuts(layout)
+  listed = sample_wall.surviving_cuts(layout)
   for top in 0..8 {
     for bottom in top..min(top + 3, 8) {
       for depth in 1..=max_thickness {
         cut = Cut { top, bottom, depth }
-        expect listed.has(cut) == wall.survives(cut, layout)
+        expect listed.has(cut) == sample_wall.survives(cut, layout)
       }
     }
   }
