@@ -6,7 +6,7 @@ part proofs/computer
 
 import ./game { Board, Game, Move, Potter }
 import ./habits
-import ./hunches { Guess, Hunches }
+import ./hunches { WeightedLayout, Hunches }
 import ./pot { Cut, Layout, ring_count }
 import ./view { View }
 
@@ -16,7 +16,7 @@ import ./view { View }
 const drift_per_move = 0.5
 
 // A journeyman rehearses on just this many pots, the likeliest. More would make it stronger.
-const journeymans_guesses = 3
+const journeymans_layout_count = 3
 
 // An apprentice never guesses, gambles or looks ahead. A journeyman never gambles.
 pub type Skill = apprentice | journeyman | master
@@ -50,14 +50,14 @@ pub fn choose(view: View, hunches: Hunches, skill: Skill = :master) -> Move uses
   if view.board.wins_by_passing() { return :pass }
   if winning_last_cut(view) is some(cut) { return :cut(cut) }
 
-  var guesses = hunches.guesses(view).sorted_by(guess => -guess.chance)
-  if skill is :journeyman { guesses.truncate(journeymans_guesses) }
+  var layouts = hunches.weighted_layouts(view).sorted_by(weighted => -weighted.chance)
+  if skill is :journeyman { layouts.truncate(journeymans_layout_count) }
 
   may_gamble = skill is :master and view.board.lead(view.board.turn) < 0
   var best: Move = :pass, least_regret = F64.infinity()
   for move in candidates(view) {
     if not may_gamble and move is :cut(cut) and not view.is_safe(cut) { continue }
-    if expected_regret(view.board, move, guesses, least_regret) is some(expected) {
+    if expected_regret(view.board, move, layouts, least_regret) is some(expected) {
       best = move
       least_regret = expected
     }
@@ -101,13 +101,13 @@ fn candidates(view: View) -> List<Move> {
 }
 
 // Returns none as soon as the move is sure to be no better than `to_beat`.
-fn expected_regret(board: Board, move: Move, guesses: [Guess], to_beat: F64) -> F64? {
+fn expected_regret(board: Board, move: Move, layouts: [WeightedLayout], to_beat: F64) -> F64? {
   proved require board.is_in_play(), board.refusal(move) is none
-  proved require every guess in guesses { board.could_hide(guess.layout) }
+  proved require every weighted in layouts { board.could_hide(weighted.layout) }
 
   var total = 0.0
-  for guess in guesses {
-    total += guess.chance * rehearse(board, guess.layout, move)
+  for weighted in layouts {
+    total += weighted.chance * rehearse(board, weighted.layout, move)
     if total >= to_beat { return none }
   }
 

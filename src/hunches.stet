@@ -17,7 +17,7 @@ pub type Hunches { weights: List<F64> }
   // There's a weight for each of `pot.all_layouts`.
   claim @weights.size == pot.all_layouts.size
 
-pub data Guess { layout: Layout, chance: F64 }
+pub data WeightedLayout { layout: Layout, chance: F64 }
 
 pub fn Hunches.new() -> Hunches { Hunches { weights: List.filled(pot.all_layouts.size, 1.0) } }
 
@@ -38,24 +38,26 @@ pub fn Hunches.watch(edit self, board: Board, move: Move) {
 }
 
 // Returns the layouts that the view allows, with chances that add up to 1.
-pub fn Hunches.guesses(self, view: View) -> List<Guess> {
-  claim every guess in result { view.is_possible(guess.layout) }
+pub fn Hunches.weighted_layouts(self, view: View) -> List<WeightedLayout> {
+  claim every weighted in result { view.is_possible(weighted.layout) }
 
   prove every layout in pot.all_layouts { pot.is_valid_layout(layout) } by {
     pot.all_layouts_are_listed(layout)
   }
 
-  var guesses = List<Guess>(), total = 0.0
+  var layouts = List<WeightedLayout>(), total = 0.0
   for at, layout in pot.all_layouts {
     if not view.allows(layout) { continue }
-    guesses.push(Guess { layout, chance: @weights[at] })
+    layouts.push(WeightedLayout { layout, chance: @weights[at] })
     total += @weights[at]
   }
 
-  for edit guess in guesses { guess.chance /= total }
-  guesses
+  for edit weighted in layouts { weighted.chance /= total }
+  layouts
 }
 
-pub fn Hunches.chance_of_soft_spot(self, view: View, ring: Ring) -> F64 {
-  @guesses(view).sum(guess => if guess.layout[ring] > 0 { guess.chance } else { 0.0 })
+// How likely the ring is to be soft. The `guess` command and the last profile show this figure.
+pub fn Hunches.guess(self, view: View, ring: Ring) -> F64 {
+  layouts = @weighted_layouts(view)
+  layouts.sum(weighted => if weighted.layout[ring] > 0 { weighted.chance } else { 0.0 })
 }

@@ -1,42 +1,43 @@
 import ./game { Game }
 import ./samples { LayoutNumber, Step, cut_move, game_after, game_in_progress }
 
-// Returns the computer's estimate, in percent, that the ring is soft. The person moves first.
-fn suspicion(moves: [Move], ring: Ring) -> F64 {
+// Returns the computer's guess for the ring, in percent. The person moves first.
+fn guess_after(moves: [Move], ring: Ring) -> F64 {
   var game = game_after([]), hunches = Hunches()
   for move in moves {
     if game.board.turn is :person { hunches.watch(game.board, move) }
     game.play(move)
   }
 
-  (100.0 * hunches.chance_of_soft_spot(game.view(:computer), ring)).round()
+  (100.0 * hunches.guess(game.view(:computer), ring)).round()
 }
 
 test "at first, each ring below the rim has 3 chances in 7" {
-  expect suspicion([], 0) == 0.0
-  expect suspicion([], each(1..8)) == 43.0
+  expect guess_after([], 0) == 0.0
+  expect guess_after([], each(1..8)) == 43.0
 }
 
 test "the cuts of a rival who has tapped nothing say nothing" {
-  expect suspicion([cut_move(0, 0, 1)], 3) == 43.0
+  expect guess_after([cut_move(0, 0, 1)], 3) == 43.0
 }
 
 test "tapping a ring and then shying from it makes it suspect, even as a bluff" {
   soft_or_firm = each(4, 3)
-  expect suspicion([:tap(soft_or_firm), cut_move(3, 5, 1), cut_move(0, 0, 1)], soft_or_firm) > 43.0
+  expect guess_after([:tap(soft_or_firm), cut_move(3, 5, 1), cut_move(0, 0, 1)], soft_or_firm)
+    > 43.0
 }
 
 test "a timid cut says nothing if the same 6 layers were safe whatever the tap found" {
-  expect suspicion([:tap(3), :pass, cut_move(0, 0, 1)], 3) == 43.0
+  expect guess_after([:tap(3), :pass, cut_move(0, 0, 1)], 3) == 43.0
 }
 
 test "a bold cut away from the tapped ring suggests that the deepest spot was found there" {
-  expect suspicion([:tap(4), :pass, cut_move(3, 3, 2)], 4) > 65.0
+  expect guess_after([:tap(4), :pass, cut_move(3, 3, 2)], 4) > 65.0
 }
 
 test "the computer's own tap outweighs any hunch" {
-  expect suspicion([:tap(3), :tap(3), cut_move(0, 0, 1)], 3) == 0.0
-  expect suspicion([:pass, :tap(4)], 4) == 100.0
+  expect guess_after([:tap(3), :tap(3), cut_move(0, 0, 1)], 3) == 0.0
+  expect guess_after([:pass, :tap(4)], 4) == 100.0
 }
 
 // No potter has more moves than this, since each round but the last uses up a layer or a tap.
@@ -49,8 +50,9 @@ test "no play rules out the truth" (number: LayoutNumber, steps: List<Step>) {
     hunches.watch(game.board, step.move())
   }
 
-  guesses = hunches.guesses(game.view(game.board.turn.rival()))
-  expect guesses.any(guess => guess.layout == pot.all_layouts[number] and guess.chance > 0.0)
+  layouts = hunches.weighted_layouts(game.view(game.board.turn.rival()))
+  truth = pot.all_layouts[number]
+  expect layouts.any(weighted => weighted.layout == truth and weighted.chance > 0.0)
 }
 
 // Each move shrinks the weights, and if they all reached 0, the chances would be 0 / 0.
@@ -59,6 +61,6 @@ test "the chances still add up after as many timid moves as a game has room for"
   game = Game(stoutest, samples.sample_layout, :person)
   var hunches = Hunches()
   for _ in 0..room_for_moves(stoutest) { hunches.watch(game.board, :pass) }
-  total = hunches.guesses(game.view(:computer)).sum(guess => guess.chance)
+  total = hunches.weighted_layouts(game.view(:computer)).sum(weighted => weighted.chance)
   expect (total - 1.0).abs() < 1e-9
 }

@@ -24,7 +24,7 @@ fn row(label: Str, half: Str, notes: Str) -> Text {
 }
 
 // `weak` is what to draw for the innermost layers, which are or may be soft.
-fn clay(board: Board, ring: Ring, weak: Str) -> Text {
+fn draw_layers(board: Board, ring: Ring, weak: Str) -> Text {
   thickness = board.wall.rings[ring]
   weak.first_bytes(thickness).pad_end(thickness, '#')
 }
@@ -61,16 +61,16 @@ pub fn in_play(view: View) -> List<Text> {
       "{view.safe_depth(ring)}",
       tap_marks(view.board, ring),
     ])
-    layers = clay(view.board, ring, "~".repeat(least).pad_end(worst, '?'))
+    layers = draw_layers(view.board, ring, "~".repeat(least).pad_end(worst, '?'))
     lines.push(row("{ring + 1}", half_ring(view.board, ring, layers), notes))
   }
 
   lines
 }
 
-// Draws the pot after its last cut, with its soft spots. `suspicion` is the computer's estimate
-// that a ring is soft.
-pub fn revealed(board: Board, layout: Layout, suspicion: fn(Ring) -> F64) -> List<Text> {
+// Draws the pot after its last cut, with its soft spots. `guess` is how likely the computer thinks
+// a ring is to be soft.
+pub fn revealed(board: Board, layout: Layout, guess: fn(Ring) -> F64) -> List<Text> {
   wall = board.wall
   var lines: List<Text> = [row("", "", columns(["thick", "load", "holds", "soft", "guess"]))]
   for ring in 0..ring_count {
@@ -81,9 +81,9 @@ pub fn revealed(board: Board, layout: Layout, suspicion: fn(Ring) -> F64) -> Lis
       "{wall.load(ring)}",
       "{wall.strength(ring, layout[ring])}",
       if layout[ring] > 0 { "{layout[ring]}" } else { "-" },
-      percent(suspicion(ring)),
+      percent(guess(ring)),
     ])
-    lines.push(row("{ring + 1}", half_ring(board, ring, clay(board, ring, weak)), notes))
+    lines.push(row("{ring + 1}", half_ring(board, ring, draw_layers(board, ring, weak)), notes))
   }
 
   lines

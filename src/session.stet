@@ -72,7 +72,7 @@ pub fn Session.answer(edit self, line: Str) {
   claim if commands.parse returned :guess {
     identical(self, Session { ..old self, gamble: none, output: @output })
       and @output
-        == old @output + wording.guesses((old @game).view(:person), old @hunches, old @skill)
+        == old @output + wording.guess_reply((old @game).view(:person), old @hunches, old @skill)
   }
 
   gamble = @gamble.take()
@@ -86,7 +86,7 @@ pub fn Session.answer(edit self, line: Str) {
     :play(move) => @play_for_person(move)
     :look => @show_pot()
     :hint => @say(wording.hint(@game.view(:person)))
-    :guess => @output += wording.guesses(@game.view(:person), @hunches, @skill)
+    :guess => @output += wording.guess_reply(@game.view(:person), @hunches, @skill)
     :help => @say(wording.help)
     :quit => @quit()
     :yes if gamble is some(cut) => @play_for_person(:cut(cut))
@@ -224,18 +224,14 @@ fn turn_screen(view: View) -> List<Text> {
 
 fn Session.show_ending(edit self, layout: Layout) {
   // The guesses are the computer's own.
-  claim before Hunches.chance_of_soft_spot(hunches, view, _) {
+  claim before Hunches.guess(hunches, view, _) {
     view == (old @game).view(:computer) and identical(hunches, old @hunches)
   }
 
   board = @game.board
   computers_view = @game.view(:computer)
   @say("")
-  @output += profile.revealed(
-    board,
-    layout,
-    ring => @hunches.chance_of_soft_spot(computers_view, ring),
-  )
+  @output += profile.revealed(board, layout, ring => @hunches.guess(computers_view, ring))
   @say("The guess is how likely the computer thought each ring was to be soft.")
   @say("")
   if board.phase is :collapsed(ring, _) {

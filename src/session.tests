@@ -318,8 +318,7 @@ test "what my tap found changes neither the computer's hunches nor its moves" {
 test "the computer watches the person's cuts" {
   session = session_after(["tap 5", "cut 1 1"], game_after([]))
   view = game_after([]).view(:computer)
-  expect session.hunches.chance_of_soft_spot(view, 4)
-    > Hunches().chance_of_soft_spot(view, 4) + 0.01
+  expect session.hunches.guess(view, 4) > Hunches().guess(view, 4) + 0.01
 }
 
 test "the computer plays by what it makes of my cuts" {

@@ -110,16 +110,16 @@ pub fn hint(view: View) -> Text {
 }
 
 // `view` is the person's. The computer's own would give away what its taps found.
-pub fn guesses(view: View, hunches: Hunches, skill: Skill) -> List<Text> {
+pub fn guess_reply(view: View, hunches: Hunches, skill: Skill) -> List<Text> {
   proved require view.is_consistent()
-  claim before Hunches.chance_of_soft_spot(asked, seen, _) {
+  claim before Hunches.guess(asked, seen, _) {
     identical(asked, hunches) and seen == view.known_part_of(:computer)
   }
 
   known = view.known_part_of(:computer)
   var figures = List<Text>(), left_out = List<Text>()
   for ring in 0..ring_count {
-    figures.push("{ring + 1}: {profile.percent(hunches.chance_of_soft_spot(known, ring))}")
+    figures.push("{ring + 1}: {profile.percent(hunches.guess(known, ring))}")
     if view.board.has_tapped(:computer, ring) and known.found[ring] is none {
       left_out.push("{ring + 1}")
     }

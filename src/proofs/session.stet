@@ -18,7 +18,7 @@ spec fn free_reply(
     :play(move) if view.board.refusal(move) is some(reason) => [wording.refusal(reason)]
     :look => turn_screen(view)
     :hint => [wording.hint(view)]
-    :guess => wording.guesses(view, hunches, skill)
+    :guess => wording.guess_reply(view, hunches, skill)
     :help => [wording.help]
     :quit => [wording.farewell(view.board)]
     :yes if gamble is some(cut) and view.board.refusal(:cut(cut)) is some(reason) => [
