@@ -1,6 +1,7 @@
 // The conversation with the player: lines come in and lines go out, and no port is used.
 part proofs/session
 
+import ./advice
 import ./commands
 import ./computer { Skill }
 import ./game { Board, Game, Move }
@@ -72,7 +73,8 @@ pub fn Session.answer(edit self, line: Str) {
   claim if commands.parse returned :guess {
     identical(self, Session { ..old self, gamble: none, output: @output })
       and @output
-        == old @output + wording.guess_reply((old @game).view(:person), old @hunches, old @skill)
+        == old @output
+          + wording.guess_reply(advice.guesses((old @game).view(:person), old @hunches, old @skill))
   }
 
   gamble = @gamble.take()
@@ -85,8 +87,8 @@ pub fn Session.answer(edit self, line: Str) {
     :play(:cut(cut)) => @consider(cut)
     :play(move) => @play_for_person(move)
     :look => @show_pot()
-    :hint => @say(wording.hint(@game.view(:person)))
-    :guess => @output += wording.guess_reply(@game.view(:person), @hunches, @skill)
+    :hint => @say(wording.hint(advice.hint(@game.view(:person))))
+    :guess => @output += wording.guess_reply(advice.guesses(@game.view(:person), @hunches, @skill))
     :help => @say(wording.help)
     :quit => @quit()
     :yes if gamble is some(cut) => @play_for_person(:cut(cut))
@@ -125,7 +127,9 @@ fn Session.consider(edit self, cut: Cut) {
   spec known = (old @game).view(:person)
   claim (Session.play_for_person never called) == is_risky(known, cut)
   claim if is_risky(known, cut) {
-    @game == old @game and @gamble == cut and @output == old @output + wording.warning(known, cut)
+    @game == old @game
+      and @gamble == cut
+      and @output == old @output + wording.warning(advice.warning(known, cut))
   } else {
     @gamble == old @gamble
   }
@@ -133,7 +137,7 @@ fn Session.consider(edit self, cut: Cut) {
   view = @game.view(:person)
   if view.board.wall.trimmed(cut) is not none and not view.is_safe(cut) {
     @gamble = cut
-    @output += wording.warning(view, cut)
+    @output += wording.warning(advice.warning(view, cut))
   } else {
     @play_for_person(:cut(cut))
   }

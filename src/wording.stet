@@ -1,11 +1,9 @@
 // The sentences that the player reads.
+import ./advice { Guesses, Hint, Warning }
 import ./card { Bowl, Card, Length, Outcome }
 import ./commands
-import ./computer { Skill }
 import ./game { Board, Move, Refusal }
-import ./habits
-import ./hunches { Hunches }
-import ./pot { Cut, Ring, Softness, Wall, ring_count }
+import ./pot { Cut, Ring, Softness, Wall }
 import ./profile
 import ./view { Risk, View }
 
@@ -97,42 +95,27 @@ pub fn computers_move(move: Move) -> Text {
   }
 }
 
-pub fn hint(view: View) -> Text {
-  proved require view.is_consistent()
-
-  if habits.biggest_safe_cut(view) is some(cut) {
-    "Your biggest safe ribbon is {cut.clay()}, by: {commands.spell(cut)}"
-  } else if view.may_spare_a_layer(view.board.wall) {
-    "No cut is sure to be safe. Tap, pass or take a chance."
-  } else {
-    "The bowl can't spare another layer, so it's time to pass."
+pub fn hint(advised: Hint) -> Text {
+  match advised {
+    :biggest_safe(cut) => "Your biggest safe ribbon is {cut.clay()}, by: {commands.spell(cut)}"
+    :only_risky_cuts => "No cut is sure to be safe. Tap, pass or take a chance."
+    :nothing_to_spare => "The bowl can't spare another layer, so it's time to pass."
   }
 }
 
-// `view` is the person's. The computer's own would give away what its taps found.
-pub fn guess_reply(view: View, hunches: Hunches, skill: Skill) -> List<Text> {
-  proved require view.is_consistent()
-  claim before Hunches.guess(asked, seen, _) {
-    identical(asked, hunches) and seen == view.known_part_of(:computer)
-  }
-
-  known = view.known_part_of(:computer)
-  var figures = List<Text>(), left_out = List<Text>()
-  for ring in 0..ring_count {
-    figures.push("{ring + 1}: {profile.percent(hunches.guess(known, ring))}")
-    if view.board.has_tapped(:computer, ring) and known.found[ring] is none {
-      left_out.push("{ring + 1}")
-    }
-  }
+pub fn guess_reply(guesses: Guesses) -> List<Text> {
+  var figures = List<Text>()
+  for ring, guess in guesses.by_ring { figures.push("{ring + 1}: {profile.percent(guess)}") }
 
   var lines: List<Text> = ["How likely each ring is to be soft, as the computer reads your play:"]
   lines.push(figures.join("  "))
-  if not left_out.is_empty() {
-    noun = if left_out.size == 1 { "ring" } else { "rings" }
-    lines.push("This leaves out what the computer heard in {noun} {left_out.join(", ")}.")
+  if not guesses.left_out.is_empty() {
+    noun = if guesses.left_out.size == 1 { "ring" } else { "rings" }
+    numbers = guesses.left_out.map(ring => "{ring + 1}").join(", ")
+    lines.push("This leaves out what the computer heard in {noun} {numbers}.")
   }
 
-  if skill is :apprentice {
+  if guesses.is_bluff_wasted {
     lines.push("The apprentice doesn't play by these guesses, so bluffing it is wasted.")
   }
 
@@ -141,17 +124,11 @@ pub fn guess_reply(view: View, hunches: Hunches, skill: Skill) -> List<Text> {
 
 const caution = "The computer has tapped a ring that this could break, so the odds may be worse."
 
-// `view` is the person's, so the caution can't depend on what the computer's taps found.
-pub fn warning(view: View, cut: Cut) -> List<Text> {
-  claim result == [odds(view.risk(cut))] or result == [caution, odds(view.risk(cut))]
+pub fn warning(advised: Warning) -> List<Text> {
+  claim result == [odds(advised.risk)] or result == [caution, odds(advised.risk)]
 
-  risk = view.risk(cut)
-  could_break_tapped = any ring in 0..ring_count {
-    view.board.has_tapped(:computer, ring) and view.could_break(cut, ring)
-  }
-
-  if could_break_tapped and risk.fatal < risk.possible { return [caution, odds(risk)] }
-  [odds(risk)]
+  if advised.has_caution { return [caution, odds(advised.risk)] }
+  [odds(advised.risk)]
 }
 
 pub fn odds(risk: Risk) -> Text {

@@ -14,11 +14,11 @@ spec fn free_reply(
 
   command = commands.parse(line) catch mistake { return [mistake.message] }
   match command {
-    :play(:cut(cut)) if is_risky(view, cut) => wording.warning(view, cut)
+    :play(:cut(cut)) if is_risky(view, cut) => wording.warning(advice.warning(view, cut))
     :play(move) if view.board.refusal(move) is some(reason) => [wording.refusal(reason)]
     :look => turn_screen(view)
-    :hint => [wording.hint(view)]
-    :guess => wording.guess_reply(view, hunches, skill)
+    :hint => [wording.hint(advice.hint(view))]
+    :guess => wording.guess_reply(advice.guesses(view, hunches, skill))
     :help => [wording.help]
     :quit => [wording.farewell(view.board)]
     :yes if gamble is some(cut) and view.board.refusal(:cut(cut)) is some(reason) => [
