@@ -62,8 +62,10 @@ fn parse_cut(run: Str, depth_word: Str) -> Cut {
   Cut { top: min(first, last), bottom: max(first, last), depth }
 }
 
-// Returns the line to type for this cut.
-pub fn spell(cut: Cut) -> Text {
-  run = if cut.top == cut.bottom { "{cut.top + 1}" } else { "{cut.top + 1}-{cut.bottom + 1}" }
-  "cut {run} {cut.depth}"
+// Returns the cut's rings as they're typed, such as 6 or 2-4.
+pub fn spell_run(cut: Cut) -> Text {
+  if cut.top == cut.bottom { "{cut.top + 1}" } else { "{cut.top + 1}-{cut.bottom + 1}" }
 }
+
+// Returns the line to type for this cut.
+pub fn spell(cut: Cut) -> Text { "cut {spell_run(cut)} {cut.depth}" }

@@ -18,6 +18,8 @@ pub type Phase =
   | finished
   | collapsed(ring: Ring, culprit: Potter)
 
+pub type Ending = collapsed_by(Potter) | won_by(Potter) | drawn
+
 pub type Refusal = game_over | cuts_through | already_tapped
 
 pub data Board {
@@ -67,6 +69,13 @@ pub fn Board.winner(self) -> Potter? {
     :finished if @lead(:person) < 0 => :computer
     :finished | :playing | :after_pass => none
   }
+}
+
+pub fn Board.ending(self) -> Ending {
+  proved require @is_over()
+
+  if @phase is :collapsed(_, culprit) { return :collapsed_by(culprit) }
+  if @winner() is some(potter) { :won_by(potter) } else { :drawn }
 }
 
 // The only reasons to refuse a move.

@@ -42,7 +42,7 @@ fn print(lines: [Text]) {
 }
 
 fn play_game(number: u64, first: Potter, skill: Skill) {
-  Console.print("One More Clay Ribbon, pot {number}")
+  Console.print(wording.game_title(number))
   print(wording.opening)
 
   var session = Session(wheel.numbered_game(number, first), skill)

@@ -227,6 +227,8 @@ fn turn_screen(view: View) -> List<Text> {
 }
 
 fn Session.show_ending(edit self, layout: Layout) {
+  proved require @game.board.is_over()
+
   // The guesses are the computer's own.
   claim before Hunches.guess(hunches, view, _) {
     view == (old @game).view(:computer) and identical(hunches, old @hunches)
@@ -236,7 +238,7 @@ fn Session.show_ending(edit self, layout: Layout) {
   computers_view = @game.view(:computer)
   @say("")
   @output += profile.revealed(board, layout, ring => @hunches.guess(computers_view, ring))
-  @say("The guess is how likely the computer thought each ring was to be soft.")
+  @say(wording.guess_legend)
   @say("")
   if board.phase is :collapsed(ring, _) {
     @say(wording.collapse(board.wall, ring, layout[ring]))

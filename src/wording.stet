@@ -2,7 +2,7 @@
 import ./advice { Guesses, Hint, Warning }
 import ./card { Bowl, Card, Length, Outcome }
 import ./commands
-import ./game { Board, Move, Refusal }
+import ./game { Board, Ending, Move, Refusal }
 import ./pot { Cut, Ring, Softness, Wall }
 import ./profile
 import ./view { Risk, View }
@@ -15,7 +15,9 @@ const welcome = """
     help        the full rules, and the other commands
   """
 
-// This follows the title.
+pub fn game_title(pot: u64) -> Text { "One More Clay Ribbon, pot {pot}" }
+
+// This follows the title of a game or a match.
 pub const opening: List<Text> = [welcome, "", profile.legend]
 
 pub const help = """
@@ -65,13 +67,12 @@ pub table refusal(reason: Refusal) -> Str {
   :already_tapped => "You've already tapped that ring."
 }
 
-fn shaving(cut: Cut) -> Text {
-  rings = if cut.top == cut.bottom {
-    "ring {cut.top + 1}"
-  } else {
-    "rings {cut.top + 1}-{cut.bottom + 1}"
-  }
+fn ring_noun(count: Int) -> Str {
+  if count == 1 { "ring" } else { "rings" }
+}
 
+fn shaving(cut: Cut) -> Text {
+  rings = "{ring_noun(cut.bottom - cut.top + 1)} {commands.spell_run(cut)}"
   "{cut.depth.with_noun("layer", "layers")} off {rings}: a ribbon of {cut.clay()}"
 }
 
@@ -110,7 +111,7 @@ pub fn guess_reply(guesses: Guesses) -> List<Text> {
   var lines: List<Text> = ["How likely each ring is to be soft, as the computer reads your play:"]
   lines.push(figures.join("  "))
   if not guesses.left_out.is_empty() {
-    noun = if guesses.left_out.size == 1 { "ring" } else { "rings" }
+    noun = ring_noun(guesses.left_out.size)
     numbers = guesses.left_out.map(ring => "{ring + 1}").join(", ")
     lines.push("This leaves out what the computer heard in {noun} {numbers}.")
   }
@@ -154,19 +155,23 @@ pub fn second_thoughts(board: Board) -> Text { "You lift the tool. {prompt(board
 
 pub fn farewell(board: Board) -> Text { "You leave the bowl on the wheel. {scores(board)}" }
 
+// This follows the last profile of a bowl.
+pub const guess_legend = "The guess is how likely the computer thought each ring was to be soft."
+
 pub fn collapse(wall: Wall, ring: Ring, softness: Softness) -> Text {
   "Ring {ring + 1} carries {wall.load(ring)}, but holds only {wall.strength(ring, softness)}."
     + " It sags, leans, and folds."
 }
 
 pub fn verdict(board: Board) -> Text {
-  match (board.phase, board.winner()) {
-    (:collapsed(_, :person), _) => "You collapsed the bowl, so the computer wins."
-    (:collapsed(_, :computer), _) => "The computer collapsed the bowl, so you win!"
-    (_, some(:person)) => "The bowl goes to the kiln. You win by {board.lead(:person)}!"
-    (_, some(:computer)) =>
-      "The bowl goes to the kiln. The computer wins by {board.lead(:computer)}."
-    (_, none) => "The bowl goes to the kiln. It's a draw."
+  proved require board.is_over()
+
+  match board.ending() {
+    :collapsed_by(:person) => "You collapsed the bowl, so the computer wins."
+    :collapsed_by(:computer) => "The computer collapsed the bowl, so you win!"
+    :won_by(:person) => "The bowl goes to the kiln. You win by {board.lead(:person)}!"
+    :won_by(:computer) => "The bowl goes to the kiln. The computer wins by {board.lead(:computer)}."
+    :drawn => "The bowl goes to the kiln. It's a draw."
   }
 }
 
@@ -180,19 +185,19 @@ pub fn bowl_title(card: Card, pot: u64) -> Text { "Bowl {next_bowl(card)}, pot {
 
 pub fn next_prompt(card: Card) -> Text { "Type next for bowl {next_bowl(card)}, or quit." }
 
-fn ending(board: Board) -> Str {
-  match (board.phase, board.winner()) {
-    (:collapsed(_, :person), _) => "You collapsed it."
-    (:collapsed(_, :computer), _) => "The computer collapsed it."
-    (_, some(:person)) => "You won."
-    (_, some(:computer)) => "The computer won."
-    (_, none) => "A draw."
-  }
+table short_verdict(ending: Ending) -> Str {
+  :collapsed_by(:person)   => "You collapsed it."
+  :collapsed_by(:computer) => "The computer collapsed it."
+  :won_by(:person)         => "You won."
+  :won_by(:computer)       => "The computer won."
+  :drawn                   => "A draw."
 }
 
 fn bowl_line(number: Int, bowl: Bowl) -> Text {
+  proved require bowl.board.is_over()
+
   "Bowl {number}, pot {bowl.pot}: you {bowl.kept(:person)}, computer {bowl.kept(:computer)}."
-    + " {ending(bowl.board)}"
+    + " {short_verdict(bowl.board.ending())}"
 }
 
 fn totals(card: Card) -> Text {
