@@ -2,7 +2,8 @@
 import ./game { Move }
 import ./pot { Cut, Ring, Thickness }
 
-pub type Command = play(Move) | look | hint | guess | help | quit | yes | no
+// Only a match knows `score` and `next`.
+pub type Command = play(Move) | look | hint | guess | help | quit | yes | no | score | next
 
 pub table Mistake | message: Str {
   unknown         | "Try cut 2-4 1, tap 5, pass, hint, look, help or quit."
@@ -28,21 +29,23 @@ pub fn parse(line: Str) -> Command {
     ["quit" | "q"] => :quit
     ["yes" | "y"] => :yes
     ["no" | "n"] => :no
+    ["score"] => :score
+    ["next"] => :next
     else => fail Mistake.unknown
   }
 }
 
-// The lines that mean something between the bowls of a match.
+// What a match makes of any line, during a bowl or between two.
 pub type MatchCommand = score | next | help | quit | other
 
 pub fn parse_for_match(line: Str) -> MatchCommand {
-  lowered = line.lower_ascii()
-  match lowered.words().list() {
-    ["score"] => :score
-    ["next"] => :next
-    ["help" | "?"] => :help
-    ["quit" | "q"] => :quit
-    else => :other
+  command = parse(line) catch _ { return :other }
+  match command {
+    :score => :score
+    :next => :next
+    :help => :help
+    :quit => :quit
+    :play(_) | :look | :hint | :guess | :yes | :no => :other
   }
 }
 

@@ -93,7 +93,7 @@ pub fn Session.answer(edit self, line: Str) {
     :quit => @quit()
     :yes if gamble is some(cut) => @play_for_person(:cut(cut))
     :no if gamble is not none => @say(wording.second_thoughts(@game.board))
-    :yes | :no => @say(commands.Mistake.unknown.message)
+    :yes | :no | :score | :next => @say(commands.Mistake.unknown.message)
   }
 }
 
