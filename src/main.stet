@@ -5,12 +5,11 @@ import cli
 import io
 import ./card
 import ./computer { Skill }
+import ./conversation { Conversation }
 import ./game { Potter }
 import ./hunches
 import ./matches { Match }
 import ./session { Session }
-import ./wheel
-import ./wording
 
 // Nothing gets around the claims on how the computer learns and chooses.
 claim never uses hunches.Hunches.watch except [Session.play_for_person]
@@ -37,44 +36,26 @@ fn Options.skill(self) -> Skill {
   if @easy { :apprentice } else if @medium { :journeyman } else { :master }
 }
 
-fn print(lines: [Text]) {
-  for line in lines { Console.print(line) }
-}
-
-fn play_game(number: u64, first: Potter, skill: Skill) {
-  Console.print(wording.game_title(number))
-  print(wording.opening)
-
-  var session = Session(wheel.numbered_game(number, first), skill)
-  var input = io.stdin()
-  loop {
-    print(session.take_output())
-    if session.is_over() { return }
-    match input.read_line() {
-      some(line) => session.answer(line.utf8_lossy())
-      none => session.quit()
-    }
-  }
-}
-
-fn play_match(take contest: Match) {
-  var input = io.stdin()
-  loop {
-    print(contest.take_output())
-    if contest.is_over() { return }
-    match input.read_line() {
-      some(line) => contest.answer(line.utf8_lossy())
-      none => contest.quit()
-    }
+fn Options.conversation(self) -> Conversation {
+  number = @pot else u64(Random.below(fresh_pots))
+  first: Potter = if @second { :computer } else { :person }
+  match @bowls {
+    some(length) => :contest(Match(length, number, first, @skill()))
+    none => :single(Session.standalone(number, first, @skill()))
   }
 }
 
 fn play(options: Options) {
-  number = options.pot else u64(Random.below(fresh_pots))
-  first: Potter = if options.second { :computer } else { :person }
-  match options.bowls {
-    some(length) => play_match(Match(length, number, first, options.skill()))
-    none => play_game(number, first, options.skill())
+  var conversation = options.conversation(), input = io.stdin()
+  loop {
+    invariant conversation.is_over() or conversation.awaits_line()
+
+    for line in conversation.take_output() { Console.print(line) }
+    if conversation.is_over() { return }
+    match input.read_line() {
+      some(line) => conversation.answer(line.utf8_lossy())
+      none => conversation.quit()
+    }
   }
 }
 

@@ -4,11 +4,12 @@ part proofs/session
 import ./advice
 import ./commands
 import ./computer { Skill }
-import ./game { Board, Game, Move }
+import ./game { Board, Game, Move, Potter }
 import ./hunches { Hunches }
 import ./pot { Cut, Layout }
 import ./profile
 import ./view { View }
+import ./wheel
 import ./wording
 
 pub type Session {
@@ -28,6 +29,13 @@ pub fn Session.new(game: Game, skill: Skill = :master) -> Session {
 
   var session = Session { game, skill, hunches: Hunches() }
   session.go_on()
+  session
+}
+
+// A game that isn't part of a match, and so has a title and an opening of its own.
+pub fn Session.standalone(number: u64, first: Potter, skill: Skill) -> Session {
+  var session = Session(wheel.numbered_game(number, first), skill)
+  session.output = [wording.game_title(number)] + wording.opening + session.output
   session
 }
 
