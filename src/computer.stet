@@ -1,7 +1,9 @@
 // The computer's choice of move. It's given a View, and never the real Game.
 //
-// It rehearses each move on every pot that this one could be, with both potters playing carefully
-// from then on, and picks the move that it expects to regret least.
+// The apprentice plays by habit. The journeyman and the master take a pass or a last cut that's
+// sure to win. Failing that they search: they rehearse moves on layouts that the pot could have,
+// with both potters playing carefully from then on, and pick the one that they expect to regret
+// least.
 part proofs/computer
 
 import ./game { Board, Game, Move, Potter }
@@ -15,14 +17,13 @@ import ./view { View }
 // fell behind.
 const drift_per_move = 0.5
 
-// A journeyman rehearses on just this many pots, the likeliest. More would make it stronger.
+// A journeyman rehearses on just this many layouts, the likeliest. More would make it stronger.
 const journeymans_layout_count = 3
 
-// An apprentice never guesses, gambles or looks ahead. A journeyman never gambles.
 pub type Skill = apprentice | journeyman | master
 
 // `view` belongs to the potter whose turn it is.
-pub fn choose(view: View, hunches: Hunches, skill: Skill = :master) -> Move uses nothing {
+pub fn choose(view: View, hunches: Hunches, skill: Skill) -> Move uses nothing {
   proved require view.board.is_in_play(), view.is_of(view.board.turn), view.is_consistent()
   claim terminates
   claim view.board.refusal(result) is none
@@ -46,24 +47,19 @@ pub fn choose(view: View, hunches: Hunches, skill: Skill = :master) -> Move uses
     }
   }
 
-  if skill is :apprentice { return habits.careful_move(view) }
-  if view.board.wins_by_passing() { return :pass }
-  if winning_last_cut(view) is some(cut) { return :cut(cut) }
-
-  var layouts = hunches.weighted_layouts(view).sorted_by(weighted => -weighted.chance)
-  if skill is :journeyman { layouts.truncate(journeymans_layout_count) }
-
-  may_gamble = skill is :master and view.board.lead(view.board.turn) < 0
-  var best: Move = :pass, least_regret = F64.infinity()
-  for move in candidates(view) {
-    if not may_gamble and move is :cut(cut) and not view.is_safe(cut) { continue }
-    if expected_regret(view.board, move, layouts, least_regret) is some(expected) {
-      best = move
-      least_regret = expected
-    }
+  match skill {
+    :apprentice => habits.careful_move(view)
+    :journeyman => sure_win(view) else journeymans_search(view, hunches)
+    :master => sure_win(view) else masters_search(view, hunches)
   }
+}
 
-  best
+// Returns a move that wins without any rehearsal.
+fn sure_win(view: View) -> Move? {
+  proved require view.board.is_in_play(), view.is_consistent()
+
+  if view.board.wins_by_passing() { return :pass }
+  :cut(try winning_last_cut(view))
 }
 
 // Returns a safe cut that leaves the computer ahead, with nothing more to cut. Rehearsals can miss
@@ -83,6 +79,44 @@ fn winning_last_cut(view: View) -> Cut? {
   wall = try view.board.wall.trimmed(biggest)
   is_ahead = view.board.lead(view.board.turn) + biggest.clay() > 0
   if is_ahead and not view.may_spare_a_layer(wall) { biggest } else { none }
+}
+
+fn journeymans_search(view: View, hunches: Hunches) -> Move {
+  proved require view.board.is_in_play(), view.is_of(view.board.turn)
+
+  var layouts = likeliest_first(view, hunches)
+  layouts.truncate(journeymans_layout_count)
+  least_regretted(view, layouts, may_gamble: false)
+}
+
+fn masters_search(view: View, hunches: Hunches) -> Move {
+  proved require view.board.is_in_play(), view.is_of(view.board.turn)
+
+  is_behind = view.board.lead(view.board.turn) < 0
+  least_regretted(view, likeliest_first(view, hunches), may_gamble: is_behind)
+}
+
+fn likeliest_first(view: View, hunches: Hunches) -> List<WeightedLayout> {
+  hunches.weighted_layouts(view).sorted_by(weighted => -weighted.chance)
+}
+
+// Rehearses the moves on these layouts, and returns the one with the least expected regret.
+fn least_regretted(view: View, layouts: [WeightedLayout], may_gamble: Bool) -> Move {
+  proved require view.board.is_in_play(), view.is_of(view.board.turn)
+  proved require every weighted in layouts { view.board.could_hide(weighted.layout) }
+  claim view.board.refusal(result) is none
+  claim if result is :cut(cut) and not view.is_safe(cut) { may_gamble }
+
+  var best: Move = :pass, least_regret = F64.infinity()
+  for move in candidates(view) {
+    if not may_gamble and move is :cut(cut) and not view.is_safe(cut) { continue }
+    if expected_regret(view.board, move, layouts, least_regret) is some(expected) {
+      best = move
+      least_regret = expected
+    }
+  }
+
+  best
 }
 
 // The careful move comes first, so that it wins ties and sets a high bar for the others.

@@ -4,23 +4,23 @@ import ./wheel
 
 test "it takes a win that's offered" {
   game = game_after([cut_move(0, 0, 1), :pass], first: :computer)
-  expect choose(game.view(:computer), Hunches()) == :pass
+  expect choose(game.view(:computer), Hunches(), :master) == :pass
 }
 
 test "its move is allowed, and never a sure collapse" (number: LayoutNumber, steps: List<Step>) {
   var game = game_in_progress(number, steps)
   view = game.view(game.board.turn)
-  move = choose(view, Hunches())
+  move = choose(view, Hunches(), :master)
   if move is :cut(cut) { expect view.risk(cut).fatal < view.risk(cut).possible }
   game.play(move)
 }
 
-fn gambles(view: View, skill: Skill = :master) -> Bool {
+fn gambles(view: View, skill: Skill) -> Bool {
   choose(view, Hunches(), skill) is :cut(cut) and not view.is_safe(cut)
 }
 
 test "it doesn't stake a new pot on its first cut" {
-  expect not gambles(game_after([], first: :computer).view(:computer))
+  expect not gambles(game_after([], first: :computer).view(:computer), :master)
 }
 
 // The last spot is in one of two rings. The person knows which, and will take what's left next
@@ -34,8 +34,8 @@ fn last_chance(computer_score: Size) -> View {
 }
 
 test "at its last chance, it gambles if it's behind and not if it's level or ahead" {
-  expect gambles(last_chance(28))
-  expect not gambles(last_chance(each(29, 30, 35)))
+  expect gambles(last_chance(28), :master)
+  expect not gambles(last_chance(each(29, 30, 35)), :master)
 }
 
 test "a journeyman doesn't gamble even then" { expect not gambles(last_chance(28), :journeyman) }

@@ -23,7 +23,7 @@ pub type Session {
   // No line changes which rival the person faces, whether or not it costs a turn.
   claim every method { @skill == old @skill }
 
-pub fn Session.new(game: Game, skill: Skill = :master) -> Session {
+pub fn Session.new(game: Game, skill: Skill) -> Session {
   claim result.has_gone_on_from(game, Hunches(), skill, [])
   claim result.is_over() or result.awaits_person()
 

@@ -43,7 +43,7 @@ test "I'm told where the computer tapped, and no more" {
 
 test "a mistake costs no turn, and tells the computer nothing" {
   game = game_after([:tap(2), :tap(3)])
-  var session = Session(game)
+  var session = Session(game, :master)
   _ = session.take_output()
   session.answer(each("dance", "cut 1 4", "tap 3", "yes"))
   expect session.take_output().size == 1
@@ -326,8 +326,8 @@ test "the computer plays by what it makes of my cuts" {
   var hunches = Hunches()
   hunches.watch(game_after([]).board, :tap(4))
   hunches.watch(game_after([:tap(4), :tap(2)]).board, cut_move(0, 0, 1))
-  informed = computer.choose(game.view(:computer), hunches)
-  expect informed != computer.choose(game.view(:computer), Hunches())
+  informed = computer.choose(game.view(:computer), hunches, :master)
+  expect informed != computer.choose(game.view(:computer), Hunches(), :master)
   expect session_after(["tap 5", "cut 1 1"], game_after([])).game
     == game_after([:tap(4), :tap(2), cut_move(0, 0, 1), informed])
 }
