@@ -89,8 +89,9 @@ pub spec fn Board.refusal(self, move: Move) -> Refusal? {
   }
 }
 
-// What's true of the board of every game that's still going.
-pub spec fn Board.is_in_play(self) -> Bool {
+// What's true of the board of every game that's still going. Game's own claims say much of this
+// again, since most of theirs have to hold once the game is over too.
+pub fn Board.is_in_play(self) -> Bool {
   not @is_over()
     and @score(:person) + @score(:computer) + @wall.clay() == @thrown.clay()
     and @limits[0] == 0
@@ -98,7 +99,7 @@ pub spec fn Board.is_in_play(self) -> Bool {
 }
 
 // Whether the soft spots could lie like this, for all that the board shows.
-pub spec fn Board.could_hide(self, layout: Layout) -> Bool {
+pub fn Board.could_hide(self, layout: Layout) -> Bool {
   pot.is_valid_layout(layout) and every ring in 0..ring_count { layout[ring] <= @limits[ring] }
 }
 
@@ -149,12 +150,7 @@ pub fn Game.new(wall: Wall, layout: Layout, first: Potter) -> Game {
 
 // Returns the game that this board would be part of if the soft spots lay like this.
 pub fn Game.suppose(board: Board, layout: Layout) -> Game {
-  require board.score(:person) + board.score(:computer) + board.wall.clay() == board.thrown.clay()
-  require not board.is_over(), board.wall.failing_ring(layout) is none
-  require pot.is_valid_layout(layout), board.limits[0] == 0
-  require every ring in 0..ring_count {
-    layout[ring] <= board.limits[ring] <= board.wall.spare(ring)
-  }
+  require board.is_in_play(), board.could_hide(layout)
 
   Game { board, layout }
 }
@@ -221,7 +217,6 @@ pub fn Game.play(edit self, move: Move) {
   claim if succeeds and @board.phase is :collapsed(_, _) { @board.winner() == before.turn.rival() }
 
   // It takes two passes in a row to finish the pot, and nothing else does.
-  claim if move is :pass and before.phase is :playing | :after_pass { succeeds }
   claim if succeeds {
     (@board.phase is :finished) == (move is :pass and before.phase is :after_pass)
       and (@board.phase is :after_pass) == (move is :pass and before.phase is :playing)

@@ -49,12 +49,8 @@ pub fn Match.answer(edit self, line: Str) {
   spec before = old self
   claim if before.session is some(session) {
     @has_answered_during_bowl(before, session, line)
-  } else if commands.parse_for_match(line) is :next {
-    if single_game(@first_pot, @first_starter, @skill, before.card.bowls.size) returns single {
-      @has_started(before, single)
-    }
   } else {
-    @has_started_nothing(before, line)
+    @has_answered_between_bowls(before, line)
   }
 
   match @session.take() {
@@ -112,13 +108,7 @@ fn Match.answer_during_bowl(edit self, take session: Session, line: Str) {
 
 fn Match.answer_between_bowls(edit self, line: Str) {
   proved require @is_between_bowls()
-  claim if commands.parse_for_match(line) is :next {
-    if single_game(@first_pot, @first_starter, @skill, old @card.bowls.size) returns single {
-      @has_started(old self, single)
-    }
-  } else {
-    @has_started_nothing(old self, line)
-  }
+  claim @has_answered_between_bowls(old self, line)
 
   match commands.parse_for_match(line) {
     :next => {

@@ -121,6 +121,7 @@ pub fn Session.quit(edit self) {
 
 fn Session.say(edit self, line: Str) { @output.push(line) }
 
+// `consider` spells this out again, so that one slip can't change both the code and its claims.
 spec fn is_risky(view: View, cut: Cut) -> Bool {
   view.board.wall.trimmed(cut) is not none and not view.is_safe(cut)
 }

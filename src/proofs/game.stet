@@ -11,6 +11,9 @@ pub proof fn untapped_spots_are_hidden(a: Game, b: Game, potter: Potter) {
 }
 
 // While the pot stands, a move puts nothing about the soft spots on the board.
+//
+// Nothing calls this: it exists for its claim. It can't be a lemma, since a lemma can't edit a
+// game.
 pub fn moves_keep_the_secret(edit a: Game, edit b: Game, move: Move) -> Bool {
   require a.board == b.board
   claim if succeeds { result }
@@ -56,7 +59,7 @@ pub proof fn worst_softness_is_exact(game: Game, potter: Potter, ring: Ring) {
   claim every layout: Layout {
     if seen.is_possible(layout) { layout[ring] <= seen.worst_softness(ring) }
   } by {
-    view.worst_is_no_firmer(seen, layout, ring)
+    if seen.is_possible(layout) { view.worst_is_no_firmer(seen, layout, ring) }
   }
 
   claim any layout: Layout {

@@ -61,6 +61,7 @@ spec fn Match.has_followed(self, before: Match, single: Session, said: [Text]) -
     }
 }
 
+// This repeats the cases of `answer_during_bowl`, since it's what that code is checked against.
 spec fn Match.has_answered_during_bowl(self, before: Match, session: Session, line: Str) -> Bool {
   require session.awaits_person()
 
@@ -72,6 +73,16 @@ spec fn Match.has_answered_during_bowl(self, before: Match, session: Session, li
   }
 
   @has_followed(before, single, before.output)
+}
+
+spec fn Match.has_answered_between_bowls(self, before: Match, line: Str) -> Bool {
+  if commands.parse_for_match(line) is :next {
+    if single_game(@first_pot, @first_starter, @skill, before.card.bowls.size) returns single {
+      @has_started(before, single)
+    }
+  } else {
+    @has_started_nothing(before, line)
+  }
 }
 
 spec fn Match.has_started(self, before: Match, single: Session) -> Bool {

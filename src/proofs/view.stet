@@ -1,11 +1,7 @@
 part of view
 
 pub proof fn worst_is_no_firmer(view: View, layout: Layout, ring: Ring) {
-  require pot.is_valid_layout(layout), layout[ring] <= view.board.limits[ring]
-  require every other in 0..ring_count {
-    view.found[other] is none or view.found[other] == layout[other]
-  }
-
+  require view.is_possible(layout)
   claim layout[ring] <= view.worst_softness(ring)
 }
 
