@@ -52,7 +52,7 @@ None.
 
 **A match**
 - Pot 0 follows the largest, and `--second` gives the computer the first bowl.
-- During a bowl, `next` is refused. Neither it nor `score` costs a turn.
+- During a bowl, `next` is refused.
 - Between bowls, only `next` goes on. `score`, and `help` or `?`, are answered and followed by the
   prompt. `quit` or `q` leaves, and any other line, even `guess`, just repeats the prompt.
 
