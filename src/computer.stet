@@ -8,7 +8,7 @@ part proofs/computer
 
 import ./game { Board, Game, Move, Potter }
 import ./habits
-import ./hunches { WeightedLayout, Hunches }
+import ./hunches { Hunches, WeightedLayout }
 import ./pot { Cut, Layout, ring_count }
 import ./view { View }
 

@@ -25,12 +25,23 @@ test "it doesn't stake a new pot on its first cut" {
 
 // The last spot is in one of two rings. The person knows which, and will take what's left next
 // turn.
-fn last_chance(computer_score: Size) -> View {
+fn last_chance_board(computer_score: Size) -> Board {
   var board = game_after([:tap(6), :tap(4), :tap(7), :tap(5)], first: :computer).board
   board.wall.rings = [1, 1, 1, 1, 3, 4, 6, 8]
   board.limits = [0, 0, 0, 0, 2, 2, 3, 4]
   board.scores = [58 - computer_score, computer_score]
-  Game.suppose(board, [0, 0, 0, 0, 2, 0, 3, 4]).view(:computer)
+  board
+}
+
+const last_chance_layout: Layout = [0, 0, 0, 0, 2, 0, 3, 4]
+
+fn last_chance(computer_score: Size) -> View {
+  Game.suppose(last_chance_board(computer_score), last_chance_layout).view(:computer)
+}
+
+test "the board of its last chance is one that a game could have" {
+  board = last_chance_board(each(28, 29, 30, 35))
+  claim board.is_in_play() and board.could_hide(last_chance_layout)
 }
 
 test "at its last chance, it gambles if it's behind and not if it's level or ahead" {

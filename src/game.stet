@@ -91,7 +91,7 @@ pub spec fn Board.refusal(self, move: Move) -> Refusal? {
 
 // What's true of the board of every game that's still going. Game's own claims say much of this
 // again, since most of theirs have to hold once the game is over too.
-pub fn Board.is_in_play(self) -> Bool {
+pub spec fn Board.is_in_play(self) -> Bool {
   not @is_over()
     and @score(:person) + @score(:computer) + @wall.clay() == @thrown.clay()
     and @limits[0] == 0
@@ -99,7 +99,7 @@ pub fn Board.is_in_play(self) -> Bool {
 }
 
 // Whether the soft spots could lie like this, for all that the board shows.
-pub fn Board.could_hide(self, layout: Layout) -> Bool {
+pub spec fn Board.could_hide(self, layout: Layout) -> Bool {
   pot.is_valid_layout(layout) and every ring in 0..ring_count { layout[ring] <= @limits[ring] }
 }
 
@@ -150,7 +150,7 @@ pub fn Game.new(wall: Wall, layout: Layout, first: Potter) -> Game {
 
 // Returns the game that this board would be part of if the soft spots lay like this.
 pub fn Game.suppose(board: Board, layout: Layout) -> Game {
-  require board.is_in_play(), board.could_hide(layout)
+  proved require board.is_in_play(), board.could_hide(layout)
 
   Game { board, layout }
 }
